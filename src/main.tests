@@ -1,5 +1,6 @@
 // These tests run the real main on a simulated network and clock.
 import server/scenarios { checkpoint, send_sigterm, udp_connect_to, write_bytes }
+import ./sender { max_streams }
 
 with scenarios
 
@@ -21,6 +22,15 @@ fn open() -> Text {
   reply.strip_prefix("ok open 1 ")?.strip_suffix("\n") else panic("open was refused: {reply}")
 }
 
+// Opens a sender with three streams, whose registrations have the numbers 1 to 3.
+fn open_call() -> Text {
+  token = open()
+  expect send("register 1 {token} audio 2 32000 64000 1") == "ok register 1\n"
+  expect send("register 2 {token} camera 1 150000 2500000 1") == "ok register 2\n"
+  expect send("register 3 {token} screen 1 300000 4000000 3") == "ok register 3\n"
+  token
+}
+
 test "each sender gets a token of its own" {
   with_server(() => {
     token = open()
@@ -29,8 +39,95 @@ test "each sender gets a token of its own" {
   })
 }
 
-test "a request with the wrong words is refused" {
-  with_server(() => { expect send("open 7 wide") == "error open 7 bad_request\n" })
+test "a call's streams are divided as its estimates and registrations change" {
+  with_server(() => {
+    token = open_call()
+    expect send("estimate 1 {token} 2064000").lines() == [
+      "ok estimate 1 2064000",
+      "audio 64000 running",
+      "camera 500000 running",
+      "screen 1500000 running",
+    ]
+    expect send("estimate 2 {token} 400000")
+      == "ok estimate 2 400000\naudio 64000 running\ncamera 336000 running\nscreen 0 paused\n"
+
+    expect send("remove 4 {token} camera") == "ok remove 4\n"
+    expect send("register 5 {token} audio 2 8000 16000 1") == "ok register 5\n"
+    expect send("estimate 3 {token} 400000")
+      == "ok estimate 3 400000\naudio 16000 running\nscreen 384000 running\n"
+  })
+}
+
+test "senders don't see each other's streams, even on one socket" {
+  with_server(() => {
+    (token, other) = (open_call(), open())
+    expect send("remove 1 {other} audio") == "ok remove 1\n"
+    expect send("estimate 1 {other} 50000") == "ok estimate 1 50000\n"
+    expect send("estimate 1 {token} 50000").contains("audio 50000 running")
+  })
+}
+
+test "a congestion controller may use a socket of its own" {
+  with_server(() => {
+    token = open_call()
+    udp_connect_to("controller", 8090)
+    expect send("estimate 1 {token} 50000", "controller").contains("audio 50000 running")
+  })
+}
+
+test "a closed sender is gone, and closing it again does no harm" {
+  with_server(() => {
+    token = open_call()
+    for _ in 0..2 { expect send("close 1 {token}") == "ok close 1\n" }
+    expect send("estimate 1 {token} 9") == "error estimate 1 unknown_sender\n"
+    expect send("register 4 {token} a 0 0 0 1") == "error register 4 unknown_sender\n"
+  })
+}
+
+test "a full sender can still change and remove streams" {
+  with_server(() => {
+    token = open()
+    for n in 0..max_streams {
+      expect send("register {n} {token} s{n} 0 1 1 1").starts_with("ok")
+    }
+
+    expect send("register 300 {token} more 0 1 1 1") == "error register 300 too_many_streams\n"
+    expect send("register 301 {token} s0 0 2 2 1") == "ok register 301\n"
+    expect send("remove 302 {token} s1") == "ok remove 302\n"
+    expect send("register 303 {token} more 0 1 1 1") == "ok register 303\n"
+    expect send("estimate 1 {token} 1000").count("running") == max_streams
+  })
+}
+
+test "a request with the wrong words is refused, and changes nothing" {
+  with_server(() => {
+    token = open()
+    bad_streams: List<Text> = [
+      "a 0 0 9",
+      "a 0 0 9 1 1",
+      "a 256 0 9 1",
+      "a -1 0 9 1",
+      "a 0 10 9 1",
+      "a 0 0 1000000000001 1",
+      "a 0 0 9 0",
+      "a 0 0 9 1001",
+      "a 0 0 9.5 1",
+      "a=b 0 0 9 1",
+      "é 0 0 9 1",
+      "{"a".repeat(65)} 0 0 9 1",
+    ]
+    for stream in bad_streams {
+      expect send("register 1 {token} {stream}") == "error register 1 bad_request\n"
+    }
+
+    for rate in ["", "-1", "1e6", "1000000000001", "18446744073709551615", "9 9"] {
+      expect send("estimate 1 {token} {rate}") == "error estimate 1 bad_request\n"
+    }
+
+    expect send("open 7 wide") == "error open 7 bad_request\n"
+    expect send("close 7 short") == "error close 7 bad_request\n"
+    expect send("estimate 1 {token} 9") == "ok estimate 1 9\n"
+  })
 }
 
 test "a datagram that isn't a request gets no reply" {

@@ -3,14 +3,42 @@ import addr { Addr }
 import codec
 import ./protocol { Reply, Request }
 import ./registry { SenderKey, Senders }
+import ./sender { Refusal, Sender }
 
 pub fn handle(address: Addr, request: Request) -> Reply {
-  match request.command else return :refused(:bad_request) {
-    :open => open(address)
+  carry_out(address, request) catch refusal { :refused(refusal) }
+}
+
+fn carry_out(address: Addr, request: Request) -> Reply fails Refusal {
+  command = request.command else fail :bad_request
+  match command {
+    :open => {
+      key = SenderKey { address, token: codec.hex(Random.bytes(16)) }
+      if not Senders.open(key) { fail :too_many_senders }
+      :opened(key.token)
+    }
+    :change(token, change) => {
+      with_sender(SenderKey { address, token }, sender => sender.apply(change))
+      :done
+    }
+    :estimate(token, estimate) => {
+      :divided(with_sender(SenderKey { address, token }, sender => sender.divide(estimate)))
+    }
+    :close(token) => {
+      Senders.close(SenderKey { address, token })
+      :done
+    }
   }
 }
 
-fn open(address: Addr) -> Reply {
-  key = SenderKey { address, token: codec.hex(Random.bytes(16)) }
-  if Senders.open(key) { :opened(key.token) } else { :refused(:too_many_senders) }
+// Reads a sender's streams, works on them and saves them as one step, so no other request can come
+// in between. If `work` fails, nothing is saved.
+fn with_sender<T: Owned>(key: SenderKey, work: pure fn(edit Sender) -> T fails Refusal) -> T
+    fails Refusal {
+  atomic Senders {
+    var sender = Senders.find(key) else fail :unknown_sender
+    outcome = work(edit sender)
+    Senders.save(key, sender)
+    outcome
+  }
 }
