@@ -58,6 +58,30 @@ test "a call's streams are divided as its estimates and registrations change" {
   })
 }
 
+test "a late copy of a registration doesn't bring a removed stream back" {
+  with_server(() => {
+    token = open()
+    registration = "register 1 {token} audio 0 10 20 1"
+    for _ in 0..2 { expect send(registration) == "ok register 1\n" }
+    for _ in 0..2 { expect send("remove 2 {token} audio") == "ok remove 2\n" }
+    expect send(registration) == "error register 1 stale\n"
+    expect send("register 2 {token} audio 0 10 20 1") == "error register 2 stale\n"
+    expect send("estimate 1 {token} 100") == "ok estimate 1 100\n"
+  })
+}
+
+test "a repeated estimate gets the same answer, and a late one gets none" {
+  with_server(() => {
+    token = open_call()
+    answer = send("estimate 5 {token} 400000")
+    expect send("remove 4 {token} camera") == "ok remove 4\n"
+    expect send("estimate 5 {token} 400000") == answer
+    expect send("estimate 5 {token} 1000") == "error estimate 5 stale\n"
+    expect send("estimate 4 {token} 400000") == "error estimate 4 stale\n"
+    expect not send("estimate 6 {token} 400000").contains("camera")
+  })
+}
+
 test "senders don't see each other's streams, even on one socket" {
   with_server(() => {
     (token, other) = (open_call(), open())

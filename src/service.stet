@@ -18,11 +18,13 @@ fn carry_out(address: Addr, request: Request) -> Reply fails Refusal {
       :opened(key.token)
     }
     :change(token, change) => {
-      with_sender(SenderKey { address, token }, sender => sender.apply(change))
+      with_sender(SenderKey { address, token }, sender => sender.apply(request.number, change))
       :done
     }
     :estimate(token, estimate) => {
-      :divided(with_sender(SenderKey { address, token }, sender => sender.divide(estimate)))
+      key = SenderKey { address, token }
+      answer = with_sender(key, sender => sender.divide(request.number, estimate))
+      :divided(answer.division)
     }
     :close(token) => {
       Senders.close(SenderKey { address, token })
