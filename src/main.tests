@@ -82,6 +82,22 @@ test "a repeated estimate gets the same answer, and a late one gets none" {
   })
 }
 
+test "each division and each paused stream is logged once, without the whole token" {
+  with_server(() => {
+    token = open_call()
+    since = checkpoint()
+    for _ in 0..2 { _ = send("estimate 7 {token} 100000") }
+    sender = "sender=\"127.0.0.1/{token.first_bytes(8)}\""
+    paused = "warn: paused for lack of capacity {sender}"
+    rates = `rates="audio:64000"`
+    expect since.log_lines() == [
+      "info: divided {sender} number=7 estimate=100000 allocated=64000 paused=2 {rates}",
+      "{paused} stream=\"camera\" number=7 estimate=100000 priority=1 minimum=150000",
+      "{paused} stream=\"screen\" number=7 estimate=100000 priority=1 minimum=300000",
+    ]
+  })
+}
+
 test "senders don't see each other's streams, even on one socket" {
   with_server(() => {
     (token, other) = (open_call(), open())

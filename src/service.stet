@@ -1,6 +1,7 @@
 // Carries out requests.
 import addr { Addr }
 import codec
+import ./division_log
 import ./protocol { Reply, Request }
 import ./registry { SenderKey, Senders }
 import ./sender { Refusal, Sender }
@@ -24,6 +25,7 @@ fn carry_out(address: Addr, request: Request) -> Reply fails Refusal {
     :estimate(token, estimate) => {
       key = SenderKey { address, token }
       answer = with_sender(key, sender => sender.divide(request.number, estimate))
+      if not answer.is_repeat { division_log.record(key, request.number, answer.division) }
       :divided(answer.division)
     }
     :close(token) => {

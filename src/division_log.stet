@@ -1,0 +1,38 @@
+// What the log says about a division.
+import logging
+import system { LogField, LogRecord }
+import ./division { Division }
+import ./registry { SenderKey }
+
+// This is room for the rates of as many streams as a sender can have.
+const max_field_size = 32_000
+
+// Writes one line for the division, and one for each stream that it paused.
+pub fn record(key: SenderKey, number: Size, division: Division) {
+  // The start of a token is enough to find a sender in the log, and too little to act for it.
+  sender = "{key.address}/{key.token.first_bytes(8)}"
+  rates = division.running.map(grant => "{grant.stream.name}:{grant.rate}").join(" ")
+  fields = [
+    LogField.text("sender", sender),
+    LogField.number("number", number),
+    LogField.number("estimate", division.estimate),
+    LogField.number("allocated", division.running.sum(grant => Int(grant.rate))),
+    LogField.number("paused", division.paused.size),
+    LogField.text("rates", rates),
+  ]
+  Log.record(LogRecord.new("divided", level: :info, fields, max_text_bytes: max_field_size))
+
+  for stream in division.paused {
+    logging.log(
+      :warn,
+      "paused for lack of capacity",
+      fields: [("sender", "{sender}"), ("stream", "{stream.name}")],
+      numbers: [
+        ("number", number),
+        ("estimate", division.estimate),
+        ("priority", stream.priority),
+        ("minimum", stream.minimum),
+      ],
+    )
+  }
+}
