@@ -38,13 +38,17 @@ fn answer(socket: net.Socket, datagram: Datagram) {
   _ = Udp.reply(socket, datagram.peer, protocol.format(request, reply))
 }
 
-// Returns true if it was canceled, and false if the socket failed.
-fn serve(socket: net.Socket) -> Bool {
+fn answer_all(socket: net.Socket) {
   tasks.workers<Datagram>(
     limits: tasks.request_limits,
     () => next_datagram(socket),
     datagram => answer(socket, datagram),
   )
+}
+
+// Returns true if it was canceled, and false if the socket failed.
+fn serve(socket: net.Socket) -> Bool {
+  tasks.cancel_when(() => answer_all(socket), service.close_silent_senders)
   tasks.is_canceled()
 }
 

@@ -1,5 +1,5 @@
 // These tests run the real main on a simulated network and clock.
-import server/scenarios { checkpoint, send_sigterm, udp_connect_to, write_bytes }
+import server/scenarios { checkpoint, send_sigterm, udp_connect_to, wait, write_bytes }
 import ./sender { max_streams }
 
 with scenarios
@@ -121,6 +121,17 @@ test "a closed sender is gone, and closing it again does no harm" {
     for _ in 0..2 { expect send("close 1 {token}") == "ok close 1\n" }
     expect send("estimate 1 {token} 9") == "error estimate 1 unknown_sender\n"
     expect send("register 4 {token} a 0 0 0 1") == "error register 4 unknown_sender\n"
+  })
+}
+
+test "a sender is closed after five minutes of silence, and one that keeps talking isn't" {
+  with_server(() => {
+    (silent, talking) = (open_call(), open_call())
+    wait(290s)
+    expect send("estimate 1 {talking} 50000").contains("audio 50000 running")
+    wait(21s)
+    expect send("estimate 1 {silent} 50000") == "error estimate 1 unknown_sender\n"
+    expect send("estimate 2 {talking} 50000").contains("audio 50000 running")
   })
 }
 

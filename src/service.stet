@@ -1,10 +1,18 @@
 // Carries out requests.
 import addr { Addr }
 import codec
+import tasks
 import ./division_log
 import ./protocol { Reply, Request }
 import ./registry { SenderKey, Senders }
 import ./sender { Refusal, Sender }
+
+const sweep_interval = 10s
+
+// Runs until it's canceled.
+pub fn close_silent_senders() {
+  while tasks.sleep(sweep_interval) is :woke { Senders.close_silent(Clock.monotonic()) }
+}
 
 pub fn handle(address: Addr, request: Request) -> Reply {
   carry_out(address, request) catch refusal { :refused(refusal) }
@@ -15,7 +23,7 @@ fn carry_out(address: Addr, request: Request) -> Reply fails Refusal {
   match command {
     :open => {
       key = SenderKey { address, token: codec.hex(Random.bytes(16)) }
-      if not Senders.open(key) { fail :too_many_senders }
+      if not Senders.open(key, Clock.monotonic()) { fail :too_many_senders }
       :opened(key.token)
     }
     :change(token, change) => {
@@ -42,7 +50,7 @@ fn with_sender<T: Owned>(key: SenderKey, work: pure fn(edit Sender) -> T fails R
   atomic Senders {
     var sender = Senders.find(key) else fail :unknown_sender
     outcome = work(edit sender)
-    Senders.save(key, sender)
+    Senders.save(key, sender, Clock.monotonic())
     outcome
   }
 }

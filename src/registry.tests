@@ -1,0 +1,39 @@
+fn key(host: u32, serial: Int) -> SenderKey {
+  SenderKey { address: :v4(host), token: serial.hex(32) }
+}
+
+fn Registry.fill_address(edit self, host: u32, now: MonotonicTime) {
+  for serial in 0..max_senders_per_address { expect @open(key(host, serial), now) }
+}
+
+test "a token is no use from another address" {
+  var registry = Registry.new()
+  expect registry.open(key(1, 7), Clock.monotonic())
+  expect registry.find(key(2, 7)) is none
+  registry.close(key(2, 7))
+  expect registry.find(key(1, 7)) is not none
+}
+
+test "one address can't take every place, and closing a sender frees one" {
+  var registry = Registry.new()
+  now = Clock.monotonic()
+  registry.fill_address(1, now)
+  expect not registry.open(key(1, 9000), now)
+  expect registry.open(key(2, 9000), now)
+
+  for _ in 0..2 { registry.close(key(1, 0)) }
+  expect registry.open(key(1, 9000), now)
+  expect not registry.open(key(1, 9001), now)
+}
+
+test "a full registry has room again once its senders have been silent" {
+  var registry = Registry.new()
+  start = Clock.monotonic()
+  for host in 0..max_senders / max_senders_per_address { registry.fill_address(u32(host), start) }
+  registry.close_silent(start + max_silence - 1ms)
+  expect not registry.open(key(99, 0), start)
+
+  registry.close_silent(start + max_silence)
+  expect registry.senders.is_empty() and registry.counts.is_empty()
+  expect registry.open(key(99, 0), start)
+}
