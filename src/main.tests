@@ -1,4 +1,6 @@
 // These tests run the real main on a simulated network and clock.
+import concurrency_check { Call, Timing }
+import tasks
 import server/scenarios { checkpoint, send_sigterm, udp_connect_to, wait, write_bytes }
 import ./sender { max_streams }
 
@@ -199,5 +201,76 @@ test "a stop signal ends the server at once" {
     since = checkpoint()
     send_sigterm()
     expect since.exit_codes() == [0] and checkpoint().at - since.at < 1000
+  })
+}
+
+// In these steps a stream's minimum is its maximum and every estimate is ample, so an answer shows
+// exactly which registrations it took in.
+type Step =
+  | register(number: Int, name: Text, rate: Int)
+  | remove(number: Int, name: Text)
+  | estimate(number: Int)
+
+data Model { streams: List<(Text, Int)> = [], last_change: Int = 0, last_estimate: Int = 0 }
+
+fn Step.request(self, token: Str) -> Text {
+  match self {
+    :register(number, name, rate) => "register {number} {token} {name} 0 {rate} {rate} 1"
+    :remove(number, name) => "remove {number} {token} {name}"
+    :estimate(number) => "estimate {number} {token} 1000"
+  }
+}
+
+fn Model.reply(edit self, step: Step) -> Text {
+  match step {
+    :register(number, name, rate) => {
+      if number < @last_change { return "error register {number} stale\n" }
+      @last_change = number
+      match @streams.find_where(stream => stream.0 == name) {
+        some(at) => @streams[at] = (name, rate)
+        none => @streams.push((name, rate))
+      }
+
+      "ok register {number}\n"
+    }
+    :remove(number, name) => {
+      if number < @last_change { return "error remove {number} stale\n" }
+      @last_change = number
+      @streams.retain(stream => stream.0 != name)
+      "ok remove {number}\n"
+    }
+    :estimate(number) => {
+      if number < @last_estimate { return "error estimate {number} stale\n" }
+      @last_estimate = number
+      "ok estimate {number} 1000\n"
+        + @streams.map(((name, rate)) => "{name} {rate} running\n").join("")
+    }
+  }
+}
+
+test "changes and estimates that race are answered as if they came one at a time" {
+  callers: List<List<Step>> = [
+    [:register(1, "audio", 10), :register(3, "audio", 11), :remove(5, "camera")],
+    [:register(2, "camera", 20), :remove(4, "audio"), :register(6, "screen", 30)],
+    [:estimate(1), :estimate(3), :estimate(5)],
+    [:estimate(2), :estimate(4), :estimate(6)],
+  ]
+  with_server(() => {
+    token = open()
+    for caller in 0..callers.size { udp_connect_to("caller-{caller}", 8090) }
+    histories = simulate(only: [], () => tasks.map_index(callers.size, caller => {
+      callers[caller].map(
+        step => concurrency_check.call(step, Timing { gaps: [0s, 1ms, 150ms] }, sent => {
+          send(sent.request(token), "caller-{caller}")
+        })
+      )
+    }))
+
+    calls = concurrency_check.merge(histories)
+    violation = concurrency_check.find_violation(Model {}, calls, (model, call) => {
+      call.result == model.reply(call.request)
+    })
+
+    expect violation is none
   })
 }

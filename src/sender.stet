@@ -16,12 +16,12 @@ pub type Refusal = bad_request | unknown_sender | stale | too_many_senders | too
 pub data Answer { division: Division, is_repeat: Bool }
 
 data NumberedChange { number: Size, change: Change }
-data NumberedDivision { number: Size, division: Division }
+pub data NumberedDivision { number: Size, division: Division }
 
 pub type Sender {
   streams: List<Stream>,  // in the order that they were first registered
   last_change: NumberedChange?,
-  last_division: NumberedDivision?,
+  pub readonly last_division: NumberedDivision?,
 }
 
 pub fn Sender.new() -> Sender {
