@@ -4,7 +4,7 @@
 // minimum. Each priority has its own band of levels, with the highest priority at the bottom, and
 // within that band its streams fill in proportion to their weights until they're at their maximums.
 // The answer is the highest level that the estimate can pay for.
-import ./stream { Rate, Stream, max_priority, max_rate, max_weight }
+import ./stream { Priority, Rate, Stream, max_priority, max_rate, max_weight }
 
 // One level adds at most 1 bit per second to a stream, and a band fills even the lightest one.
 const band_height = max_rate * max_weight
@@ -15,10 +15,37 @@ type Level = Int where 0 <= it <= top_level + 1
 
 pub data Grant { stream: Stream, rate: Rate }
 
+// The grants use the whole estimate, unless every stream is at its maximum.
+pub spec fn leaves_nothing_usable(grants: [Grant], estimate: Int) -> Bool {
+  grants.sum(grant => grant.rate) == estimate
+    or every grant in grants { grant.rate == grant.stream.maximum }
+}
+
+// No stream is above its minimum at the cost of one that has a better right to it. That's one with
+// room to grow and a higher priority, or the same priority and less for its weight. A rate may have
+// been rounded by 1.
+pub spec fn is_fair(grants: [Grant]) -> Bool {
+  every a in grants {
+    every b in grants { is_fair_to(a, b) }
+  }
+}
+
+spec fn is_fair_to(ahead: Grant, behind: Grant) -> Bool {
+  if ahead.rate > ahead.stream.minimum and behind.rate < behind.stream.maximum {
+    ahead.stream.priority > behind.stream.priority
+      or (ahead.stream.priority == behind.stream.priority
+        and (ahead.rate - 1) * behind.stream.weight < (behind.rate + 1) * ahead.stream.weight)
+  }
+}
+
+// How far `level` is into a priority's band.
+fn depth_at(priority: Priority, level: Level) -> Int {
+  (level - (max_priority - priority) * band_height).clamp(0, band_height)
+}
+
 fn rate_at(stream: Stream, level: Level) -> Rate {
-  band_start = (max_priority - stream.priority) * band_height
-  depth = (level - band_start).clamp(0, band_height)
-  (stream.weight * depth / max_weight).clamp(stream.minimum, stream.maximum)
+  weighted_share = stream.weight * depth_at(stream.priority, level) / max_weight
+  weighted_share.clamp(stream.minimum, stream.maximum)
 }
 
 fn total_at(streams: [Stream], level: Level) -> Int {
@@ -26,8 +53,15 @@ fn total_at(streams: [Stream], level: Level) -> Int {
 }
 
 fn highest_level_within(streams: [Stream], estimate: Rate) -> Level {
+  proved require total_at(streams, 0) <= estimate
+  claim result <= top_level and total_at(streams, result) <= estimate
+  claim result == top_level or total_at(streams, result + 1) > estimate
+
   var low: Level = 0, high: Level = top_level + 1
   while high - low > 1 {
+    invariant low < high and total_at(streams, low) <= estimate
+    invariant high > top_level or total_at(streams, high) > estimate
+
     middle = low + (high - low) / 2
     if total_at(streams, middle) <= estimate { low = middle } else { high = middle }
   }
@@ -35,19 +69,61 @@ fn highest_level_within(streams: [Stream], estimate: Rate) -> Level {
   low
 }
 
+spec fn is_at_level(grant: Grant, level: Level) -> Bool {
+  level <= top_level
+    and rate_at(grant.stream, level) <= grant.rate <= rate_at(grant.stream, level + 1)
+}
+
+proof fn one_level_is_fair(a: Grant, b: Grant, level: Level) {
+  require is_at_level(a, level), is_at_level(b, level)
+  claim is_fair_to(a, b)
+
+  if a.rate > a.stream.minimum
+      and b.rate < b.stream.maximum
+      and a.stream.priority == b.stream.priority {
+    depth = depth_at(a.stream.priority, level)
+    prove (a.rate - 1) * max_weight <= a.stream.weight * depth
+    prove b.stream.weight * depth < (b.rate + 1) * max_weight
+    prove (a.rate - 1) * max_weight * b.stream.weight <= a.stream.weight * depth * b.stream.weight
+    prove b.stream.weight * depth * a.stream.weight < (b.rate + 1) * max_weight * a.stream.weight
+  }
+}
+
 // Returns a grant for each stream, in the same order.
 pub fn share(streams: [Stream], estimate: Rate) -> List<Grant> {
   require streams.sum(stream => stream.minimum) <= estimate
+  claim result.map(grant => grant.stream) == streams
+  claim result.sum(grant => grant.rate) <= estimate
+  claim every grant in result { grant.stream.minimum <= grant.rate <= grant.stream.maximum }
+  claim leaves_nothing_usable(result, estimate)
+  claim is_fair(result)
 
+  proof sum_same(streams, stream => rate_at(stream, 0), stream => stream.minimum)
   level = highest_level_within(streams, estimate)
 
   // What's left can't lift every stream to the next level, so the earliest ones get it.
   var grants = List<Grant>(), spare = estimate - total_at(streams, level)
-  for stream in streams {
+  for at, stream in streams {
+    invariant grants.map(grant => grant.stream) == streams[..at]
+    invariant every grant in grants { is_at_level(grant, level) }
+    invariant spare >= 0
+    invariant grants.sum(grant => grant.rate)
+        + spare
+        + streams[at..].sum(rest => rate_at(rest, level))
+      == estimate
+    invariant spare == 0
+      or grants.sum(grant => grant.rate) == streams[..at].sum(done => rate_at(done, level + 1))
+
     rate = rate_at(stream, level)
     extra = min(spare, rate_at(stream, level + 1) - rate)
     spare -= extra
     grants.push(Grant { stream, rate: rate + extra })
+  }
+
+  prove every a in grants {
+    every b in grants { is_fair_to(a, b) }
+  } by {
+    one_level_is_fair(a, b, level)
   }
 
   grants
