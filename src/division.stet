@@ -14,6 +14,11 @@ pub type Division {
   claim sharing.is_fair(@running)
   claim pauses_by_priority(@running.map(grant => grant.stream), @paused, @estimate)
 
+pub fn Division.allocated(self) -> Rate {
+  prove @running.sum(grant => grant.rate) <= @estimate
+  @running.sum(grant => grant.rate)
+}
+
 pub spec fn Division.streams(self) -> [Stream] { @running.map(grant => grant.stream) + @paused }
 
 spec fn minimums(streams: [Stream]) -> Int { streams.sum(stream => stream.minimum) }

@@ -16,7 +16,7 @@ pub fn record(key: SenderKey, number: Size, division: Division) {
     LogField.text("sender", sender),
     LogField.number("number", number),
     LogField.number("estimate", division.estimate),
-    LogField.number("allocated", division.running.sum(grant => Int(grant.rate))),
+    LogField.number("allocated", division.allocated()),
     LogField.number("paused", division.paused.size),
     LogField.text("rates", rates),
   ]

@@ -1,6 +1,8 @@
 // splitter --listen HOST:PORT
 //
 // A UDP service that divides each congestion estimate among a sender's media streams.
+must only panic explicitly
+
 import cli
 import logging
 import net

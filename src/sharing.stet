@@ -48,8 +48,8 @@ fn rate_at(stream: Stream, level: Level) -> Rate {
   weighted_share.clamp(stream.minimum, stream.maximum)
 }
 
-fn total_at(streams: [Stream], level: Level) -> Int {
-  streams.sum(stream => rate_at(stream, level))
+fn total_at(streams: [Stream], level: Level) -> i128 {
+  streams.sum(stream => i128(rate_at(stream, level)))
 }
 
 fn highest_level_within(streams: [Stream], estimate: Rate) -> Level {
@@ -102,7 +102,7 @@ pub fn share(streams: [Stream], estimate: Rate) -> List<Grant> {
   level = highest_level_within(streams, estimate)
 
   // What's left can't lift every stream to the next level, so the earliest ones get it.
-  var grants = List<Grant>(), spare = estimate - total_at(streams, level)
+  var grants = List<Grant>(), spare = estimate - Int(total_at(streams, level))
   for at, stream in streams {
     invariant grants.map(grant => grant.stream) == streams[..at]
     invariant every grant in grants { is_at_level(grant, level) }
