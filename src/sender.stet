@@ -10,7 +10,13 @@ pub const max_streams = 256
 
 pub type Change = register(Stream) | remove(Name)
 
-pub type Refusal = bad_request | unknown_sender | stale | too_many_senders | too_many_streams
+pub type Refusal =
+  | bad_request
+  | unknown_sender
+  | stale
+  | too_many_senders
+  | too_many_streams
+  | out_of_memory
 
 // `is_repeat` means that the division was made for an earlier copy of the request.
 pub data Answer { division: Division, is_repeat: Bool }
@@ -48,6 +54,12 @@ spec fn without(streams: [Stream], name: Str) -> [Stream] {
 
 pub fn Sender.new() -> Sender {
   Sender { streams: [], last_change: none, last_division: none }
+}
+
+// How many copies of streams the sender holds, which is what its memory grows with.
+pub fn Sender.footprint(self) -> Int {
+  last = @last_division else return @streams.size
+  @streams.size + last.division.running.size + last.division.paused.size
 }
 
 pub fn Sender.apply(edit self, number: Size, change: Change) fails Refusal {

@@ -2,6 +2,7 @@
 import addr { Addr }
 import codec
 import tasks
+import server/config
 import ./division_log
 import ./protocol { Reply, Request }
 import ./registry { SenderKey, Senders }
@@ -22,6 +23,7 @@ fn carry_out(address: Addr, request: Request) -> Reply fails Refusal {
   command = request.command else fail :bad_request
   match command {
     :open => {
+      if not config.has_memory_for_growth() { fail :out_of_memory }
       key = SenderKey { address, token: codec.hex(Random.bytes(16)) }
       if not Senders.open(key, Clock.monotonic()) { fail :too_many_senders }
       :opened(key.token)
@@ -47,9 +49,12 @@ fn carry_out(address: Addr, request: Request) -> Reply fails Refusal {
 // in between. If `work` fails, nothing is saved.
 fn with_sender<T: Owned>(key: SenderKey, work: pure fn(edit Sender) -> T fails Refusal) -> T
     fails Refusal {
+  may_grow = config.has_memory_for_growth()
   atomic Senders {
     var sender = Senders.find(key) else fail :unknown_sender
+    footprint = sender.footprint()
     outcome = work(edit sender)
+    if sender.footprint() > footprint and not may_grow { fail :out_of_memory }
     Senders.save(key, sender, Clock.monotonic())
     outcome
   }

@@ -1,10 +1,10 @@
-// Runs the built server over real sockets, with the largest sender and as many senders as one
-// address may have. PROGRAM is the server's path, and PORT is a free port.
+// Runs the built server over real sockets: with the largest sender, with as many senders as one
+// address may have, and with too little memory. PROGRAM is the server's path, and PORT is a free
+// port.
 import exec
 import net
 import settings
 import tasks
-import unix
 
 const max_rate = 1_000_000_000_000
 const max_streams = 256
@@ -70,25 +70,63 @@ fn try_call(socket: net.Socket, audio_rate: Int) {
   }
 }
 
-fn main() {
+// Fills the server with large senders, until it refuses to grow.
+fn try_running_out_of_memory(socket: net.Socket) {
+  early = open(socket)
+  expect_reply(socket, "register 1 {early} audio 0 10 20 1", "ok register 1\n")
+  expect_reply(socket, "estimate 1 {early} 15", "ok estimate 1 15\naudio 15 running\n")
+  while add_large_sender(socket) {}
+  expect_reply(socket, "estimate 2 {early} 12", "ok estimate 2 12\naudio 12 running\n")
+  expect_reply(socket, "remove 2 {early} audio", "ok remove 2\n")
+}
+
+// Returns false if the server was out of memory.
+fn add_large_sender(socket: net.Socket) -> Bool {
+  opened = ask_to_grow(socket, "open 0") else return false
+  token = opened.trim().trim_prefix("ok open 0 ")
+  for number in 0..max_streams {
+    request = "register {number} {token} {number.zero_pad(64)} 0 1 1 1"
+    if ask_to_grow(socket, request) is none { return false }
+  }
+
+  ask_to_grow(socket, "estimate 1 {token} 1000") is not none
+}
+
+fn ask_to_grow(socket: net.Socket, request: Str) -> Text? {
+  reply = ask(socket, request)
+  if reply.ends_with(" out_of_memory\n") { return none }
+  if not reply.starts_with("ok ") { panic("{request} was answered with {reply}") }
+  reply
+}
+
+fn with_server(port: net.Port, memory: Str, work: fn()) {
   program = Env.get("PROGRAM") else panic("PROGRAM isn't set")
-  port = settings.port("PORT") else panic("PORT isn't set")
-  command = exec.any_program(program, ["--listen", "127.0.0.1:{port}"])
+  command = exec.any_program("env", [
+    "STET_MEMORY={memory}",
+    copy Str(program),
+    "--listen",
+    "127.0.0.1:{port}",
+  ])
   :started(server) =
     exec.start(command, exec.Start { output: :pipe }) else panic("the server didn't start")
   if Exec.stream(server, :output)?.next() is none { panic("the server didn't start") }
+  work()
+  if exec.stop(server, :term, 10s) is not :exited(0) { panic("the server didn't stop cleanly") }
+}
 
-  try_largest_sender(connect(port))
-  tasks.each_index(socket_count, at => {
-    socket = connect(port)
-    for serial in at..max_senders_per_address by socket_count { try_call(socket, 30_000 + serial) }
+fn main() {
+  port = settings.port("PORT") else panic("PORT isn't set")
+  with_server(port, memory: "1G", () => {
+    try_largest_sender(connect(port))
+    tasks.each_index(socket_count, at => {
+      socket = connect(port)
+      for serial in at..max_senders_per_address by socket_count {
+        try_call(socket, 30_000 + serial)
+      }
+    })
+
+    expect_reply(connect(port), "open 0", "error open 0 too_many_senders\n")
   })
 
-  expect_reply(connect(port), "open 0", "error open 0 too_many_senders\n")
-
-  // On Windows, :term is a kill.
-  stopped = exec.stop(server, :term, 10s)
-  if stopped is not :exited(0) and Process.system() is not :windows {
-    panic("the server didn't stop cleanly")
-  }
+  with_server(port, memory: "64M", () => try_running_out_of_memory(connect(port)))
 }
