@@ -23,3 +23,23 @@
    division or wholly out of it.
 6. A late or repeated datagram never undoes a newer one.
 7. Nobody else can see or change my streams.
+
+## Other rules
+- An answer lists the running streams and then the paused ones, each by falling priority and then in
+  the order that they were first registered. Registering a name again keeps its place.
+- Within a priority, each stream runs if its minimum fits beside those registered before it. So a
+  small late stream may run while a large early one is paused. Weights play no part in that.
+- Bits that don't divide evenly go to the streams that were registered first.
+- A stream with a minimum of 0 can be `running` at a rate of 0.
+- Each estimate is divided afresh, so a paused stream resumes as soon as one has room for it.
+- A repeated estimate gets its first answer even if the streams have changed since, and isn't logged
+  again. A repeated `open` opens a second sender.
+- A datagram gets no reply if it's over 1,024 bytes, or doesn't begin with a verb and a number from
+  0 to 2^56.
+- An answer is always one datagram, of up to 23 KB. One that's larger than the path's MTU relies on
+  IP fragmentation.
+- Only an accepted request ends a sender's silence. Silent senders are looked for every 10 seconds.
+- When memory is short, only requests that would add to it are refused: an `open`, a new stream, or
+  an estimate for more streams than the sender's last one had.
+- The log names a sender by its address and the first 8 characters of its token. If the log isn't
+  read fast enough, lines are dropped and counted, and answers aren't held up.

@@ -1,3 +1,92 @@
 # Priority Bandwidth Splitter
 
-A UDP service that divides each congestion estimate among a sender's media streams.
+A UDP service that divides each congestion estimate among a sender's media streams. Every stream
+gets its minimum first. The rest goes to the highest priority up to its maximums, then to the next,
+and by weight within a priority. If the minimums don't fit, the lowest priorities are paused.
+
+## Running it
+
+    stet build
+    tmp/main --listen 127.0.0.1:9000
+
+Then, in bash:
+
+    exec 3<>/dev/udp/127.0.0.1/9000
+    ask() { printf %s "$*" >&3; dd bs=65535 count=1 status=none <&3; }
+    token=$(ask open 1 | cut -d' ' -f4)
+    ask register 1 $token audio 2 32000 64000 1
+    ask register 2 $token camera 1 150000 2500000 1
+    ask register 3 $token screen 1 300000 4000000 3
+    ask estimate 1 $token 2064000
+    ask estimate 2 $token 400000
+
+The two estimates are answered with:
+
+    ok estimate 1 2064000
+    audio 64000 running
+    camera 500000 running
+    screen 1500000 running
+    ok estimate 2 400000
+    audio 64000 running
+    camera 336000 running
+    screen 0 paused
+
+The server logs each division and each paused stream to standard error. It keeps everything in
+memory, and its traffic isn't encrypted, so run it on a network that you trust.
+
+## The protocol
+
+A request is one datagram of words, and so is its reply. `N` is a number that the app chooses.
+
+| Request | Reply |
+|-|-|
+| `open N` | `ok open N TOKEN`. The token works from any port of the same IP address |
+| `register N TOKEN NAME PRIORITY MIN MAX WEIGHT` | `ok register N`. It replaces any stream of that name |
+| `remove N TOKEN NAME` | `ok remove N`, whether or not the stream was there |
+| `estimate N TOKEN RATE` | `ok estimate N RATE`, then a line for each stream: `NAME RATE running` or `NAME 0 paused` |
+| `close N TOKEN` | `ok close N`, whether or not the sender was open |
+
+Rates are whole bits per second, up to 10^12. A priority is 0 to 255, and **a larger one is more
+important**. A weight is 1 to 1000. A name is 1 to 64 ASCII letters, digits, `-`, `_` and `.`.
+
+If no reply comes, send the same datagram again. Count `N` upward for a sender's registrations and
+removals together, and separately for its estimates. A copy of the latest one gets the same reply.
+
+A refusal is `error VERB N REASON`, and changes nothing:
+
+| Reason | Meaning |
+|-|-|
+| `bad_request` | A word is missing, extra or out of range, or `MIN` is above `MAX` |
+| `stale` | This `N` or a later one has been used. If the request is still wanted, send it with a new `N` |
+| `unknown_sender` | The sender was closed or silent for 5 minutes, or the server restarted. Open and register again |
+| `too_many_streams` | A sender can have 256 streams |
+| `too_many_senders` | There can be 20,000 senders, and 5,000 at one IP address |
+| `out_of_memory` | The server has no room to grow. With every limit above reached, it needs about 2 GB |
+
+## What's proved
+
+For every division:
+- The rates add up to no more than the estimate, and to all of it unless every running stream is at
+  its maximum.
+- Each running stream gets at least its minimum and at most its maximum.
+- Nothing is paused if the estimate covers every minimum. A stream is only paused if one of a higher
+  priority is, or if its minimum doesn't fit beside those of the running streams. No stream runs
+  while one of a higher priority is paused.
+- No stream is above its minimum while a running one that's below its maximum has a higher priority,
+  or the same priority and less for its weight, give or take 1 bit per second in each rate.
+
+For one sender:
+- A new estimate's division has each of its streams exactly once.
+- A registration or a removal that's accepted changes just the stream that it names.
+- A change or an estimate whose number isn't above the last of its kind changes nothing.
+
+No arithmetic or index in the program's own code can fail.
+
+## What's only tested
+
+- Reading requests, writing replies and the log.
+- That requests which race are answered as if they came one at a time.
+- That senders are kept apart, the limits on senders and memory, and closing silent senders.
+- The order of an answer's lines, and which of two equal streams is paused or gets a spare bit.
+
+That the table of senders agrees with its counts is checked at run time, as senders are closed.
