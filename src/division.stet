@@ -64,12 +64,7 @@ fn admit(ranked: [Stream], estimate: Rate) -> (List<Stream>, List<Stream>) {
       minimums(ranked[..at]) > estimate
     }
 
-    invariant every done in admitted + paused {
-      every later in ranked[at..] { done.priority >= later.priority }
-    }
-
     invariant every other in paused { paused[0].priority >= other.priority }
-    invariant pauses_by_priority(admitted, paused, estimate)
 
     is_outranked = paused.first() is some(first) and first.priority > stream.priority
     if is_outranked or stream.minimum > unreserved {

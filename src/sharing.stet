@@ -59,6 +59,7 @@ fn highest_level_within(streams: [Stream], estimate: Rate) -> Level {
 
   var low: Level = 0, high: Level = top_level + 1
   while high - low > 1 {
+    // The estimate can always pay for `low`, and never for `high` unless that's above the top.
     invariant low < high and total_at(streams, low) <= estimate
     invariant high > top_level or total_at(streams, high) > estimate
 
@@ -84,8 +85,6 @@ proof fn one_level_is_fair(a: Grant, b: Grant, level: Level) {
     depth = depth_at(a.stream.priority, level)
     prove (a.rate - 1) * max_weight <= a.stream.weight * depth
     prove b.stream.weight * depth < (b.rate + 1) * max_weight
-    prove (a.rate - 1) * max_weight * b.stream.weight <= a.stream.weight * depth * b.stream.weight
-    prove b.stream.weight * depth * a.stream.weight < (b.rate + 1) * max_weight * a.stream.weight
   }
 }
 
