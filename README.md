@@ -80,7 +80,7 @@ For one sender:
 - A registration or a removal that's accepted changes just the stream that it names.
 - A change or an estimate whose number isn't above the last of its kind changes nothing.
 
-No arithmetic or index in the program's own code can fail.
+No request can make the parsing or the division overflow, or read out of range.
 
 ## What's only tested
 
