@@ -12,6 +12,10 @@ import ./protocol
 import ./registry { Registry, Senders }
 import ./service
 
+// Requests only come in through `answer`, and nothing else is sent.
+claim never uses service.handle except [answer]
+claim never uses Udp except [Udp.listen, Udp.receive, answer]
+
 // A longer datagram is dropped.
 const max_request_size = 1024
 
@@ -22,6 +26,10 @@ data Options is cli.Cli {
 data Datagram { peer: net.Peer, bytes: List<u8> }
 
 fn next_datagram(socket: net.Socket) -> tasks.Next<Datagram> {
+  claim if result is :ok(datagram) {
+    last Udp.receive returned :ok(_, peer) and peer == datagram.peer
+  }
+
   var bytes = List<u8>()
   match Udp.receive(socket, edit bytes, max_request_size) {
     :ok(_, peer) => :ok(Datagram { peer, bytes })
@@ -31,6 +39,22 @@ fn next_datagram(socket: net.Socket) -> tasks.Next<Datagram> {
 }
 
 fn answer(socket: net.Socket, datagram: Datagram) {
+  // The request that's carried out is the datagram's, for the address that it came from.
+  claim before service.handle(address, request) {
+    datagram.peer.endpoint()?.address == address and protocol.parse(datagram.bytes) == request
+  }
+
+  // Its reply goes back there, and nowhere else.
+  claim before Udp.reply(_, peer, bytes) {
+    peer == datagram.peer
+      and any service.handle(_, request) returned reply { bytes == protocol.format(request, reply) }
+  }
+
+  // Nothing else is sent, and a request is carried out once and gets one reply.
+  claim never uses Udp except [Udp.reply]
+  claim service.handle.calls.size <= 1
+  claim if succeeds { Udp.reply.calls.size == service.handle.calls.size }
+
   // Only a Unix socket's peers have no endpoint, and they can't be replied to.
   source = datagram.peer.endpoint() else return
   request = protocol.parse(datagram.bytes) else return

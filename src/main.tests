@@ -1,13 +1,15 @@
 // These tests run the real main on a simulated network and clock.
 import concurrency_check { Call, Timing }
 import tasks
-import server/scenarios { checkpoint, send_sigterm, udp_connect_to, wait, write_bytes }
+import server/scenarios {
+  TestHost, checkpoint, host, send_sigterm, udp_connect_to, wait, write_bytes,
+}
 import ./sender { max_streams }
 
 with scenarios
 
 fn with_server(scenario: fn()) {
-  scenarios.run(main, settings: ["--listen", "127.0.0.1:8090"], () => {
+  scenarios.run(main, settings: ["--listen", "0.0.0.0:8090"], () => {
     udp_connect_to("app", 8090)
     scenario()
   })
@@ -106,6 +108,34 @@ test "senders don't see each other's streams, even on one socket" {
     expect send("remove 1 {other} audio") == "ok remove 1\n"
     expect send("estimate 1 {other} 50000") == "ok estimate 1 50000\n"
     expect send("estimate 1 {token} 50000").contains("audio 50000 running")
+  })
+}
+
+// Sends one datagram from another machine, and returns the reply. The server is at 10.0.0.1.
+fn send_from(machine: TestHost, request: Str) -> Text {
+  machine.run_function(() => {
+    :ok(socket) = Udp.connect("10.0.0.1", 8090) else panic("the network is up")
+    var reply = List<u8>()
+    expect Udp.write(socket, request) is :sent
+    expect tasks.limit_waits(1s, () => Udp.receive(socket, edit reply, 65_000)) is :ok(_, _)
+    reply.utf8_lossy()
+  })
+}
+
+test "a token only works from the address that it was sent to" {
+  with_server(() => {
+    token = open_call()
+    thief = host("thief")
+    expect send_from(thief, "estimate 1 {token} 50000") == "error estimate 1 unknown_sender\n"
+    expect send_from(thief, "remove 4 {token} audio") == "error remove 4 unknown_sender\n"
+    expect send_from(thief, "register 4 {token} a 9 0 9 1") == "error register 4 unknown_sender\n"
+    expect send_from(thief, "close 1 {token}") == "ok close 1\n"
+    expect send("estimate 1 {token} 50000")
+      == "ok estimate 1 50000\naudio 50000 running\ncamera 0 paused\nscreen 0 paused\n"
+
+    own = send_from(thief, "open 1").trim().trim_prefix("ok open 1 ")
+    expect send_from(thief, "estimate 1 {own} 9") == "ok estimate 1 9\n"
+    expect send("estimate 2 {own} 9") == "error estimate 2 unknown_sender\n"
   })
 }
 
