@@ -8,6 +8,7 @@ import logging
 import net
 import serving
 import tasks
+import server/config
 import ./protocol
 import ./registry { Registry, Senders }
 import ./service
@@ -58,7 +59,7 @@ fn answer(socket: net.Socket, datagram: Datagram) {
   // Only a Unix socket's peers have no endpoint, and they can't be replied to.
   source = datagram.peer.endpoint() else return
   request = protocol.parse(datagram.bytes) else return
-  reply = service.handle(source.address, request)
+  reply = service.handle(source.address, request, may_grow: config.has_memory_for_growth())
 
   // A reply that can't be sent is like one that's lost on the way: the sender asks again.
   _ = Udp.reply(socket, datagram.peer, protocol.format(request, reply))

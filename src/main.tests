@@ -167,6 +167,16 @@ test "a sender is closed after five minutes of silence, and one that keeps talki
   })
 }
 
+test "late requests don't keep a sender open" {
+  with_server(() => {
+    token = open_call()
+    wait(290s)
+    expect send("remove 1 {token} audio") == "error remove 1 stale\n"
+    wait(21s)
+    expect send("estimate 1 {token} 50000") == "error estimate 1 unknown_sender\n"
+  })
+}
+
 test "a full sender can still change and remove streams" {
   with_server(() => {
     token = open()

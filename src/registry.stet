@@ -23,6 +23,8 @@ pub fn Registry.new() -> Registry { Registry { senders: Map(), counts: Map() } }
 
 // Returns false if there's no room for another sender.
 pub fn Registry.open(edit self, key: SenderKey, now: MonotonicTime) -> Bool {
+  claim result or identical(self, old self)
+
   count = @counts.get(key.address) else 0
   if @senders.size >= max_senders or count >= max_senders_per_address { return false }
   @senders[key] = Entry { sender: Sender.new(), heard_at: now }

@@ -2,7 +2,6 @@
 import addr { Addr }
 import codec
 import tasks
-import server/config
 import ./division_log
 import ./protocol { Reply, Request }
 import ./registry { SenderKey, Senders }
@@ -15,26 +14,44 @@ pub fn close_silent_senders() {
   while tasks.sleep(sweep_interval) is :woke { Senders.close_silent(Clock.monotonic()) }
 }
 
-pub fn handle(address: Addr, request: Request) -> Reply {
-  carry_out(address, request) catch refusal { :refused(refusal) }
+// `may_grow` is false when memory is short.
+pub fn handle(address: Addr, request: Request, may_grow: Bool) -> Reply {
+  // A refusal changes nothing, not even when the sender was last heard from.
+  claim never uses Senders except [Senders.open, Senders.find, Senders.save, Senders.close]
+  claim if result is :refused(_) {
+    not (Senders.save called or Senders.close called or Senders.open returned true)
+  }
+
+  // A change or an estimate that's accepted is saved, which ends the sender's silence.
+  claim if result is not :refused(_) and request.command is some(:change(_, _) | :estimate(_, _)) {
+    Senders.save.calls.size == 1
+  }
+
+  claim before Senders.save(_, _, now) { last Clock.monotonic returned now }
+
+  carry_out(address, request, may_grow) catch refusal { :refused(refusal) }
 }
 
-fn carry_out(address: Addr, request: Request) -> Reply fails Refusal {
+fn carry_out(address: Addr, request: Request, may_grow: Bool) -> Reply fails Refusal {
   command = request.command else fail :bad_request
   match command {
     :open => {
-      if not config.has_memory_for_growth() { fail :out_of_memory }
+      if not may_grow { fail :out_of_memory }
       key = SenderKey { address, token: codec.hex(Random.bytes(16)) }
       if not Senders.open(key, Clock.monotonic()) { fail :too_many_senders }
       :opened(key.token)
     }
     :change(token, change) => {
-      with_sender(SenderKey { address, token }, sender => sender.apply(request.number, change))
+      with_sender(
+        SenderKey { address, token },
+        may_grow,
+        sender => sender.apply(request.number, change),
+      )
       :done
     }
     :estimate(token, estimate) => {
       key = SenderKey { address, token }
-      answer = with_sender(key, sender => sender.divide(request.number, estimate))
+      answer = with_sender(key, may_grow, sender => sender.divide(request.number, estimate))
       if not answer.is_repeat { division_log.record(key, request.number, answer.division) }
       :divided(answer.division)
     }
@@ -46,10 +63,12 @@ fn carry_out(address: Addr, request: Request) -> Reply fails Refusal {
 }
 
 // Reads a sender's streams, works on them and saves them as one step, so no other request can come
-// in between. If `work` fails, nothing is saved.
-fn with_sender<T: Owned>(key: SenderKey, work: pure fn(edit Sender) -> T fails Refusal) -> T
-    fails Refusal {
-  may_grow = config.has_memory_for_growth()
+// in between. If it fails, nothing is saved.
+fn with_sender<T: Owned>(
+  key: SenderKey,
+  may_grow: Bool,
+  work: pure fn(edit Sender) -> T fails Refusal,
+) -> T fails Refusal {
   atomic Senders {
     var sender = Senders.find(key) else fail :unknown_sender
     footprint = sender.footprint()

@@ -5,8 +5,8 @@ with Senders = Registry.new()
 
 const home: Addr = :v4(1)
 
-fn send(text: Str) -> Reply {
-  handle(home, protocol.parse(text) else panic("the tests send only requests"))
+fn send(text: Str, may_grow: Bool = true) -> Reply {
+  handle(home, protocol.parse(text) else panic("the tests send only requests"), may_grow)
 }
 
 fn open() -> Token {
@@ -14,12 +14,72 @@ fn open() -> Token {
   token
 }
 
+fn find(token: Token) -> Sender? { Senders.find(SenderKey { address: home, token }) }
+
+// Opens a sender that has two streams, and whose last estimate was for only one of them.
+fn open_growing() -> Token {
+  token = open()
+  expect send("register 1 {token} audio 0 10 20 1") == :done
+  expect send("estimate 1 {token} 100") is :divided(_)
+  expect send("register 2 {token} camera 0 10 20 1") == :done
+  token
+}
+
+test "a request that's refused for lack of memory changes nothing, and can be sent again" {
+  token = open_growing()
+  request = each("register 3 {token} screen 0 10 20 1", "estimate 2 {token} 100", "open 1")
+  before = find(token)
+  expect send(request, may_grow: false) == :refused(:out_of_memory)
+  expect find(token) == before
+  expect Senders.open.calls.size == 1
+  expect send(request) is not :refused(_)
+}
+
+test "a request that needs no more memory is accepted when it's short" {
+  token = open_growing()
+  expect send("estimate 1 {token} 100", may_grow: false) is :divided(_)
+  expect send("register 3 {token} audio 0 5 5 1", may_grow: false) == :done
+  expect send("remove 4 {token} camera", may_grow: false) == :done
+  expect send("estimate 2 {token} 100", may_grow: false) is :divided(_)
+  expect send("close 1 {token}", may_grow: false) == :done
+  expect find(token) is none
+}
+
+test "a refused request doesn't end a sender's silence" {
+  token = open_growing()
+  (request, refusal) = each(
+    ("remove 1 {token} audio", Refusal.stale),
+    ("estimate 0 {token} 100", Refusal.stale),
+    ("estimate 2 {token} lots", Refusal.bad_request),
+    ("estimate 2 {token} 100", Refusal.out_of_memory),
+    ("register 3 {token} screen 0 10 20 1", Refusal.out_of_memory),
+  )
+  _ = tasks.sleep(4m)
+  expect send(request, may_grow: false) == :refused(refusal)
+  Senders.close_silent(Clock.monotonic() + 1m)
+  expect find(token) is none
+}
+
+test "an accepted request ends a sender's silence, even if it's a repeat" {
+  token = open_growing()
+  request = each(
+    "register 2 {token} camera 0 10 20 1",
+    "remove 3 {token} nothing",
+    "estimate 1 {token} 100",
+    "estimate 2 {token} 100",
+  )
+  _ = tasks.sleep(4m)
+  expect send(request) is not :refused(_)
+  Senders.close_silent(Clock.monotonic() + 4m)
+  expect find(token) is not none
+}
+
 // An estimate is worked out from its number, so that a division can be checked against what was
 // sent. They jump about between 0 and 990.
 fn estimate_numbered(number: Int) -> Int { number * 37 % 100 * 10 }
 
 fn is_within_estimate(token: Token) -> Bool {
-  sender = Senders.find(SenderKey { address: home, token }) else return false
+  sender = find(token) else return false
   last = sender.last_division else return true
   last.division.running.sum(grant => Int(grant.rate)) <= estimate_numbered(last.number)
 }
