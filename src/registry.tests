@@ -37,3 +37,12 @@ test "a full registry has room again once its senders have been silent" {
   expect registry.senders.is_empty() and registry.counts.is_empty()
   expect registry.open(key(99, 0), start)
 }
+
+test "a key that's in use can't be opened again" {
+  var registry = Registry.new()
+  start = Clock.monotonic()
+  expect registry.open(key(1, 7), start)
+  expect not registry.open(key(1, 7), start + 1s)
+  registry.close_silent(start + max_silence)
+  expect registry.senders.is_empty() and registry.counts.is_empty()
+}
