@@ -9,6 +9,7 @@ import net
 import serving
 import tasks
 import server/config
+import ./privacy
 import ./protocol
 import ./registry { Registry, Senders }
 import ./service
@@ -16,6 +17,9 @@ import ./service
 // Requests only come in through `answer`, and nothing else is sent.
 claim never uses service.handle except [answer]
 claim never uses Udp except [Udp.listen, Udp.receive, answer]
+
+// Only a request or silence changes a sender.
+claim never uses Senders except [service.handle, Senders.close_silent]
 
 // A longer datagram is dropped.
 const max_request_size = 1024

@@ -139,6 +139,36 @@ test "a token only works from the address that it was sent to" {
   })
 }
 
+// What an outsider is told while another sender has these streams. It asks for the same names and
+// numbers, and tries that sender's token too, which is only good at another address.
+fn overheard(outsider: TestHost, secret_streams: [Text]) -> List<Text> {
+  owner = open()
+  for number, stream in secret_streams {
+    expect send("register {number} {owner} {stream}") == "ok register {number}\n"
+    expect send("estimate {number} {owner} 100").starts_with("ok")
+  }
+
+  own = send_from(outsider, "open 1").trim().trim_prefix("ok open 1 ")
+  [owner, own].flat_map(token => {
+    requests = [
+      "estimate 0 {token} 100",
+      "register 0 {token} audio 0 10 90 1",
+      "remove 1 {token} camera",
+      "estimate 1 {token} 50",
+      "estimate 0 {token} 100",
+      "close 0 {token}",
+    ]
+    requests.map(request => send_from(outsider, request))
+  })
+}
+
+test "no reply depends on another sender's streams" {
+  with_server(() => {
+    outsider = host("outsider")
+    expect overheard(outsider, ["audio 9 70 80 5", "camera 1 40 50 1"]) == overheard(outsider, [])
+  })
+}
+
 test "a congestion controller may use a socket of its own" {
   with_server(() => {
     token = open_call()

@@ -14,10 +14,34 @@ pub fn close_silent_senders() {
   while tasks.sleep(sweep_interval) is :woke { Senders.close_silent(Clock.monotonic()) }
 }
 
+spec fn is_named(key: SenderKey, address: Addr, request: Request) -> Bool {
+  key.address == address
+    and request.command is some(:change(token, _) | :estimate(token, _) | :close(token))
+    and key.token == token
+}
+
 // `may_grow` is false when memory is short.
 pub fn handle(address: Addr, request: Request, may_grow: Bool) -> Reply {
-  // A refusal changes nothing, not even when the sender was last heard from.
+  // A request only reaches the sender that has both its token and its address.
   claim never uses Senders except [Senders.open, Senders.find, Senders.save, Senders.close]
+  claim before Senders.find(key) { is_named(key, address, request) }
+  claim before Senders.save(key, _, _) { is_named(key, address, request) }
+  claim before Senders.close(key) {
+    is_named(key, address, request) and request.command is some(:close(_))
+  }
+
+  // A new sender belongs to the address that asked for it, and its token is 16 random bytes.
+  claim before Senders.open(key, _) {
+    request.command is some(:open)
+      and key.address == address
+      and any Random.bytes(size) returned bytes { size == 16 and key.token == codec.hex(bytes) }
+  }
+
+  claim if result is :opened(token) {
+    any Senders.open(key, _) returned true { key.token == token }
+  }
+
+  // A refusal changes nothing, not even when the sender was last heard from.
   claim if result is :refused(_) {
     not (Senders.save called or Senders.close called or Senders.open returned true)
   }
