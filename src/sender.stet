@@ -39,17 +39,58 @@ spec fn has_distinct_names(streams: [Stream]) -> Bool {
 }
 
 // `after` has the stream that was registered and not the one that was removed, and all the others
-// are as they were.
+// are as they were. A name that's registered again keeps its place, and a new one goes last.
 spec fn is_applied(change: Change, before: [Stream], after: [Stream]) -> Bool {
   match change {
-    :register(stream) =>
-      after.has(stream) and without(after, stream.name) == without(before, stream.name)
+    :register(stream) => after.has(stream)
+      and without(after, stream.name) == without(before, stream.name)
+      and after.find(stream)
+        == (before.find_where(other => other.name == stream.name) else before.size)
     :remove(name) => after == without(before, name)
   }
 }
 
 spec fn without(streams: [Stream], name: Str) -> [Stream] {
   streams.filter(stream => stream.name != name)
+}
+
+// A change that isn't newer than the last is only accepted if it's a copy of it. A newer one is
+// only refused if it would add a stream to a full sender.
+pub spec fn Sender.refusal_of_change(self, number: Size, change: Change) -> Refusal? {
+  if @last_change == NumberedChange { number, change } { return none }
+  if @last_change is some(last) and number <= last.number { return :stale }
+  is_added = change is :register(stream) and @streams.all(other => other.name != stream.name)
+  if is_added and @streams.size == max_streams { :too_many_streams } else { none }
+}
+
+pub spec fn Sender.refusal_of_estimate(self, number: Size, estimate: Rate) -> Refusal? {
+  last = @last_division else return none
+  is_copy = number == last.number and estimate == last.division.estimate
+  if number > last.number or is_copy { none } else { :stale }
+}
+
+// This is what `before` became when it accepted the change.
+pub spec fn Sender.follows_change(self, before: Sender, number: Size, change: Change) -> Bool {
+  if before.last_change is some(last) and number <= last.number { return self == before }
+  is_applied(change, before.streams, @streams)
+    and @last_change == NumberedChange { number, change }
+    and @last_division == before.last_division
+}
+
+// This is what `before` became when it answered the estimate with `answer`.
+pub spec fn Sender.follows_estimate(
+  self,
+  before: Sender,
+  number: Size,
+  estimate: Rate,
+  answer: Division,
+) -> Bool {
+  is_new = before.last_division is not some(last) or number > last.number
+  answer.estimate == estimate
+    and @last_division == NumberedDivision { number, division: answer }
+    and @streams == before.streams
+    and @last_change == before.last_change
+    and if is_new { answer == division.divide(before.streams, estimate) } else { self == before }
 }
 
 pub fn Sender.new() -> Sender {
@@ -73,6 +114,13 @@ pub fn Sender.apply(edit self, number: Size, change: Change) fails Refusal {
   claim if is_new and (old @streams.size < max_streams or change is :remove(_)) { succeeds }
   claim if succeeds { @last_change == NumberedChange { number, change } }
   claim @last_division == old @last_division
+
+  // `service.handle` passes this one on to the reply.
+  claim if (old self).refusal_of_change(number, change) is some(refusal) {
+    fails reason and reason == refusal
+  } else {
+    succeeds and @follows_change(old self, number, change)
+  }
 
   if @last_change is some(last) and number <= last.number {
     if number == last.number and change == last.change { return }
@@ -113,6 +161,15 @@ pub fn Sender.divide(edit self, number: Size, estimate: Rate) -> Answer fails Re
   }
 
   claim @streams == old @streams and @last_change == old @last_change
+
+  // `service.handle` passes this one on to the reply.
+  claim if (old self).refusal_of_estimate(number, estimate) is some(refusal) {
+    fails reason and reason == refusal
+  } else {
+    succeeds
+      and @follows_estimate(old self, number, estimate, result.division)
+      and result.is_repeat == not is_new
+  }
 
   if @last_division is some(last) and number <= last.number {
     if number == last.number and estimate == last.division.estimate {

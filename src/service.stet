@@ -20,6 +20,34 @@ spec fn is_named(key: SenderKey, address: Addr, request: Request) -> Bool {
     and key.token == token
 }
 
+spec fn refusal_by(sender: Sender, request: Request) -> Refusal? {
+  match request.command {
+    some(:change(_, change)) => sender.refusal_of_change(request.number, change)
+    some(:estimate(_, estimate)) => sender.refusal_of_estimate(request.number, estimate)
+    else => none
+  }
+}
+
+spec fn is_outcome(request: Request, found: Sender, saved: Sender, reply: Reply) -> Bool {
+  refusal_by(found, request) is none and match (request.command, reply) {
+    (some(:change(_, change)), :done) => saved.follows_change(found, request.number, change)
+    (some(:estimate(_, estimate)), :divided(division)) =>
+      saved.follows_estimate(found, request.number, estimate, division)
+    else => false
+  }
+}
+
+spec fn is_true_reason(refusal: Refusal, request: Request, may_grow: Bool) -> Bool {
+  match refusal {
+    :bad_request => request.command is none
+    :unknown_sender => last Senders.find returned none
+    :stale | :too_many_streams =>
+      last Senders.find returned some(found) and refusal_by(found, request) == refusal
+    :too_many_senders => Senders.open returned false
+    :out_of_memory => not may_grow
+  }
+}
+
 // `may_grow` is false when memory is short.
 pub fn handle(address: Addr, request: Request, may_grow: Bool) -> Reply {
   // A request only reaches the sender that has both its token and its address.
@@ -46,12 +74,21 @@ pub fn handle(address: Addr, request: Request, may_grow: Bool) -> Reply {
     not (Senders.save called or Senders.close called or Senders.open returned true)
   }
 
-  // A change or an estimate that's accepted is saved, which ends the sender's silence.
+  // A change or an estimate that's accepted is saved, which ends the sender's silence. What's saved
+  // and answered is what that request makes of the sender that was found.
   claim if result is not :refused(_) and request.command is some(:change(_, _) | :estimate(_, _)) {
     Senders.save.calls.size == 1
+      and last Senders.find returned some(found)
+      and any Senders.save(_, saved, _) returned _ { is_outcome(request, found, saved, result) }
   }
 
   claim before Senders.save(_, _, now) { last Clock.monotonic returned now }
+
+  // A request is only refused for a reason that's true, and a `close` never is.
+  claim if result is :refused(refusal) { is_true_reason(refusal, request, may_grow) }
+  claim if request.command is none { result == :refused(:bad_request) }
+  claim if request.command is some(:open) { result is :opened(_) | :refused(_) }
+  claim if request.command is some(:close(_)) { result is :done and Senders.close called }
 
   carry_out(address, request, may_grow) catch refusal { :refused(refusal) }
 }
