@@ -13,9 +13,59 @@ pub data Request { verb: Verb, number: Size, command: Command? }
 
 pub type Reply = opened(Token) | done | divided(Division) | refused(Refusal)
 
+// The word is all digits, and they stand for this number.
+spec fn spells(word: [u8], number: Int) -> Bool {
+  word.size > 0 and word.all(byte => '0' <= byte <= '9') and value_of_digits(word, 10) == number
+}
+
+// The words are a stream's name, priority, minimum, maximum and weight.
+spec fn spells_stream(words: [[u8]], stream: Stream) -> Bool {
+  words.size == 5
+    and words[0] == stream.name
+    and spells(words[1], stream.priority)
+    and spells(words[2], stream.minimum)
+    and spells(words[3], stream.maximum)
+    and spells(words[4], stream.weight)
+}
+
+// These are the requests in README.md's table. `arguments` are the words after the number.
+spec fn spells_command(verb: [u8], arguments: [[u8]], command: Command) -> Bool {
+  match command {
+    :open => verb == "open" and arguments.is_empty()
+    :change(token, :register(stream)) => verb == "register"
+      and arguments.size == 6
+      and arguments[0] == token
+      and spells_stream(arguments[1..], stream)
+    :change(token, :remove(name)) =>
+      verb == "remove" and arguments.size == 2 and arguments[0] == token and arguments[1] == name
+    :estimate(token, rate) => verb == "estimate"
+      and arguments.size == 2
+      and arguments[0] == token
+      and spells(arguments[1], rate)
+    :close(token) => verb == "close" and arguments.size == 1 and arguments[0] == token
+  }
+}
+
 // Returns none unless the datagram begins with a verb and a number, and it then gets no reply. A
 // reply never begins with a verb, so two servers can't be set to answer each other forever.
 pub fn parse(datagram: [u8]) -> Request? {
+  spec sent = datagram.utf8_lossy().word_list()
+
+  // A request is read if the datagram begins with its verb and its number, and only then.
+  claim every verb: Verb {
+    every number: Size {
+      (result is some(request) and request.verb == verb and request.number == number)
+        == (sent.size >= 2 and sent[0] == verb.name and spells(sent[1], number))
+    }
+  }
+
+  // It has a command if the other words spell that command, and only then.
+  claim if result is some(request) {
+    every command: Command {
+      (request.command == command) == spells_command(sent[0], sent[2..], command)
+    }
+  }
+
   text = datagram.utf8_lossy()
   words = text.words().list()
   verb = try Verb.from_name(try words.get(0))
