@@ -2,6 +2,7 @@
 import ./division { Division }
 import ./registry { Token }
 import ./sender { Change, Refusal }
+import ./sharing { Grant }
 import ./stream { Name, Priority, Rate, Stream, Weight }
 
 pub type Verb = open | register | remove | estimate | close
@@ -104,7 +105,40 @@ fn parse_rate(word: Str) -> Rate? { Rate.of(try parse_digits(word)) }
 
 fn parse_digits(word: Str) -> Int? { Int.of(try word.to_u64()) }
 
+// How an app reads a reply: it splits it into lines, and each line into words.
+spec fn rows_in(text: [u8]) -> [[[u8]]] { text.parts('\n').map(line => line.parts(' ')) }
+
+// The text has just these rows, and each of them ends with a line feed.
+spec fn reads_as(text: [u8], rows: [[[u8]]]) -> Bool { rows_in(text) == rows + [[""]] }
+
+spec fn is_word(text: [u8]) -> Bool { not text.has(' ') and not text.has('\n') }
+
+// These are the replies in README.md's table.
+spec fn rows_of(request: Request, reply: Reply) -> [[[u8]]] {
+  subject: [[u8]] = [request.verb.name, signed_decimal(request.number)]
+  match reply {
+    :opened(token) => [["ok"] + subject + [token]]
+    :done => [["ok"] + subject]
+    :divided(division) => [["ok"] + subject + [signed_decimal(division.estimate)]]
+      + running_rows(division.running)
+      + paused_rows(division.paused)
+    :refused(refusal) => [["error"] + subject + [refusal.name]]
+  }
+}
+
+spec fn running_rows(grants: [Grant]) -> [[[u8]]] {
+  grants.map(grant => [grant.stream.name, signed_decimal(grant.rate), "running"])
+}
+
+spec fn paused_rows(streams: [Stream]) -> [[[u8]]] {
+  streams.map(stream => [stream.name, "0", "paused"])
+}
+
 pub fn format(request: Request, reply: Reply) -> Text {
+  claim if reply is not :opened(token) or is_word(token) {
+    reads_as(result, rows_of(request, reply))
+  }
+
   subject = "{request.verb.name} {request.number}"
   match reply {
     :opened(token) => "ok {subject} {token}\n"
@@ -115,8 +149,76 @@ pub fn format(request: Request, reply: Reply) -> Text {
 }
 
 fn format_streams(division: Division) -> Text {
+  claim reads_as(result, running_rows(division.running) + paused_rows(division.paused))
+
   var lines = ""
-  for grant in division.running { lines.add("{grant.stream.name} {grant.rate} running\n") }
-  for stream in division.paused { lines.add("{stream.name} 0 paused\n") }
+  for at, grant in division.running {
+    invariant reads_as(lines, running_rows(division.running[..at]))
+    invariant lines.is_empty() or lines.bytes.last() == '\n'
+
+    proof adds_a_row(
+      lines,
+      running_rows(division.running[..at]),
+      grant.stream.name,
+      signed_decimal(grant.rate),
+      "running",
+    )
+    lines.add("{grant.stream.name} {grant.rate} running\n")
+  }
+
+  for at, stream in division.paused {
+    invariant reads_as(lines, running_rows(division.running) + paused_rows(division.paused[..at]))
+    invariant lines.is_empty() or lines.bytes.last() == '\n'
+
+    proof adds_a_row(
+      lines,
+      running_rows(division.running) + paused_rows(division.paused[..at]),
+      stream.name,
+      "0",
+      "paused",
+    )
+    lines.add("{stream.name} 0 paused\n")
+  }
+
   lines
+}
+
+// The number in a row's second word.
+spec fn rate_in(row: [[u8]]) -> Int {
+  if row.size < 2 { 0 } else { value_of_digits(row[1], 10) }
+}
+
+// The rates that an app reads below an answer's first line never add up to more than the estimate.
+pub proof fn written_rates_fit(request: Request, division: Division) {
+  claim rows_in(format(request, :divided(division)))[1..].sum(row => rate_in(row))
+    <= division.estimate
+
+  running = running_rows(division.running)
+  paused = paused_rows(division.paused)
+  prove rows_in(format(request, :divided(division)))[1..] == running + paused + [[""]]
+  running_rates_read_back(division.running)
+  prove paused.sum(row => rate_in(row)) == 0
+}
+
+proof fn running_rates_read_back(grants: [Grant]) {
+  claim running_rows(grants).sum(row => rate_in(row)) == grants.sum(grant => grant.rate)
+
+  if grants.last() is some(last) {
+    running_rates_read_back(grants[..grants.size - 1])
+    decimal_back(last.rate)
+  }
+}
+
+proof fn adds_a_row(text: [u8], rows: [[[u8]]], name: [u8], rate: [u8], state: [u8]) {
+  require reads_as(text, rows), text.is_empty() or text.last() == '\n'
+  require is_word(name), is_word(rate), is_word(state)
+  claim reads_as(text + name + " " + rate + " " + state + "\n", rows + [[name, rate, state]])
+
+  line = name + " " + rate + " " + state
+  prove line.parts(' ') == [name, rate, state]
+  prove reads_as(line + "\n", [[name, rate, state]])
+  if not text.is_empty() {
+    parts_join(text[..text.size - 1], '\n', [])
+    parts_join(text[..text.size - 1], '\n', line + "\n")
+  }
 }

@@ -24,3 +24,21 @@ test "words may be set apart by any whitespace, and numbers may have leading zer
     == Request { verb: :estimate, number: 7, command: :estimate(any_token, 100) }
   expect command_in("estimate 7 {any_token} +100") is none
 }
+
+test "an app reads each stream's rate in an answer" (streams: List<Stream>, estimate: Rate) {
+  divided = division.divide(streams, estimate)
+  request = Request { verb: :estimate, number: 3, command: :estimate(any_token, estimate) }
+  answer = format(request, :divided(divided))
+  lines = answer.lines()
+  expect lines[0] == "ok estimate 3 {estimate}" and lines.size == 1 + streams.size
+
+  for at, line in lines[1..] {
+    [name, rate, state] = line.words().list() else panic("not a stream's line: {line}")
+    if divided.running.get(at) is some(grant) {
+      expect name == grant.stream.name and rate.to_int() == grant.rate and state == "running"
+    } else {
+      expect name == divided.paused[at - divided.running.size].name
+      expect rate == "0" and state == "paused"
+    }
+  }
+}
