@@ -29,7 +29,10 @@
   the order that they were first registered. Registering a name again keeps its place.
 - Within a priority, each stream runs if its minimum fits beside those registered before it. So a
   small late stream may run while a large early one is paused. Weights play no part in that.
-- Bits that don't divide evenly go to the streams that were registered first.
+- Within a priority, a bit that doesn't divide evenly goes to the stream that would then have the
+  least for its weight, rounded up to a thousandth of a bit. Only a tie goes to the stream that was
+  registered first, as it does among equal weights. So weights of 1 and 3 split 5 as 1 and 4, and a
+  heavy stream can get a spare bit from each light one.
 - A stream with a minimum of 0 can be `running` at a rate of 0.
 - Each estimate is divided afresh, so a paused stream resumes as soon as one has room for it.
 - A repeated estimate gets its first answer even if the streams have changed since, and isn't logged

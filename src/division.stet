@@ -12,6 +12,7 @@ pub type Division {
   claim every grant in @running { grant.stream.minimum <= grant.rate <= grant.stream.maximum }
   claim sharing.leaves_nothing_usable(@running, @estimate)
   claim sharing.is_fair(@running)
+  claim sharing.is_rounded_in_order(@running)
   claim pauses_by_priority(@running.map(grant => grant.stream), @paused, @estimate)
 
 pub fn Division.allocated(self) -> Rate {

@@ -4,7 +4,7 @@
 // minimum. Each priority has its own band of levels, with the highest priority at the bottom, and
 // within that band its streams fill in proportion to their weights until they're at their maximums.
 // The answer is the highest level that the estimate can pay for.
-import ./stream { Priority, Rate, Stream, max_priority, max_rate, max_weight }
+import ./stream { Priority, Rate, Stream, Weight, max_priority, max_rate, max_weight }
 
 // One level adds at most 1 bit per second to a stream, and a band fills even the lightest one.
 const band_height = max_rate * max_weight
@@ -35,6 +35,27 @@ spec fn is_fair_to(ahead: Grant, behind: Grant) -> Bool {
     ahead.stream.priority > behind.stream.priority
       or (ahead.stream.priority == behind.stream.priority
         and (ahead.rate - 1) * behind.stream.weight < (behind.rate + 1) * ahead.stream.weight)
+  }
+}
+
+// What a rate comes to for each unit of weight, in thousandths of a bit and rounded up.
+spec fn per_weight(rate: Int, weight: Weight) -> Int { (rate * 1000 + weight - 1) / weight }
+
+// Within a priority, it's as if each bit above the minimums went to the stream that would then have
+// the least for its weight, and in a tie to the earlier one.
+pub spec fn is_rounded_in_order(grants: [Grant]) -> Bool {
+  every i in 0..grants.size {
+    every j in 0..grants.size { is_rounded_fairly(grants[i], grants[j], wins_ties: i <= j) }
+  }
+}
+
+spec fn is_rounded_fairly(ahead: Grant, behind: Grant, wins_ties: Bool) -> Bool {
+  last_bit = per_weight(ahead.rate, ahead.stream.weight)
+  next_bit = per_weight(behind.rate + 1, behind.stream.weight)
+  if ahead.stream.priority == behind.stream.priority
+      and ahead.rate > ahead.stream.minimum
+      and behind.rate < behind.stream.maximum {
+    last_bit < next_bit or (last_bit == next_bit and wins_ties)
   }
 }
 
@@ -88,6 +109,29 @@ proof fn one_level_is_fair(a: Grant, b: Grant, level: Level) {
   }
 }
 
+// A tie is only possible if `a` was lifted to the next level and `b` wasn't.
+proof fn one_level_is_rounded_fairly(a: Grant, b: Grant, level: Level, wins_ties: Bool) {
+  require is_at_level(a, level), is_at_level(b, level)
+  require wins_ties or a.rate == rate_at(a.stream, level) or b.rate == rate_at(b.stream, level + 1)
+  claim is_rounded_fairly(a, b, wins_ties)
+
+  if a.rate > a.stream.minimum
+      and b.rate < b.stream.maximum
+      and a.stream.priority == b.stream.priority {
+    depth = depth_at(a.stream.priority, level)
+    next_depth = depth_at(a.stream.priority, level + 1)
+    share_reaches(a.rate, a.stream.weight, depth)
+    share_reaches(a.rate, a.stream.weight, next_depth)
+    share_reaches(b.rate + 1, b.stream.weight, depth)
+    share_reaches(b.rate + 1, b.stream.weight, next_depth)
+  }
+}
+
+proof fn share_reaches(rate: Int, weight: Weight, depth: Int) {
+  require rate >= 0, depth >= 0
+  claim (weight * depth / max_weight >= rate) == (depth >= per_weight(rate, weight))
+}
+
 // Returns a grant for each stream, in the same order.
 pub fn share(streams: [Stream], estimate: Rate) -> List<Grant> {
   require streams.sum(stream => stream.minimum) <= estimate
@@ -96,6 +140,7 @@ pub fn share(streams: [Stream], estimate: Rate) -> List<Grant> {
   claim every grant in result { grant.stream.minimum <= grant.rate <= grant.stream.maximum }
   claim leaves_nothing_usable(result, estimate)
   claim is_fair(result)
+  claim is_rounded_in_order(result)
 
   proof sum_same(streams, stream => rate_at(stream, 0), stream => stream.minimum)
   level = highest_level_within(streams, estimate)
@@ -112,6 +157,13 @@ pub fn share(streams: [Stream], estimate: Rate) -> List<Grant> {
       == estimate
     invariant spare == 0
       or grants.sum(grant => grant.rate) == streams[..at].sum(done => rate_at(done, level + 1))
+    invariant spare == 0 or every grant in grants { grant.rate == rate_at(grant.stream, level + 1) }
+    invariant every i in 0..at {
+      every j in 0..i {
+        grants[i].rate == rate_at(grants[i].stream, level)
+          or grants[j].rate == rate_at(grants[j].stream, level + 1)
+      }
+    }
 
     rate = rate_at(stream, level)
     extra = min(spare, rate_at(stream, level + 1) - rate)
@@ -123,6 +175,12 @@ pub fn share(streams: [Stream], estimate: Rate) -> List<Grant> {
     every b in grants { is_fair_to(a, b) }
   } by {
     one_level_is_fair(a, b, level)
+  }
+
+  prove every i in 0..grants.size {
+    every j in 0..grants.size { is_rounded_fairly(grants[i], grants[j], wins_ties: i <= j) }
+  } by {
+    one_level_is_rounded_fairly(grants[i], grants[j], level, i <= j)
   }
 
   grants

@@ -30,8 +30,26 @@ test "a lower priority gets its minimum first, and more only once the higher one
   expect rates(streams, 5000) == [500, 900]
 }
 
-test "bits that don't divide evenly go to the earliest streams" {
+test "among equal weights, bits that don't divide evenly go to the earliest streams" {
   expect rates(List.filled(3, stream(0, 0, 9000, 7)), 11) == [4, 4, 3]
+}
+
+test "a spare bit goes to the stream that would then have the least for its weight" {
+  (light, heavy) = (stream(0, 0, 9000, 1), stream(0, 0, 9000, 3))
+  expect rates([light, heavy], 5) == [1, 4]
+  expect rates([heavy, light], 5) == [4, 1]
+
+  // The third bit is a tie.
+  expect rates([light, heavy], 3) == [1, 2]
+  expect rates([heavy, light], 3) == [3, 0]
+
+  // So is the second here, since 2/1000 and 1/999 both round up to 0.002.
+  expect rates([stream(0, 0, 9, 1000), stream(0, 0, 9, 999)], 2) == [2, 0]
+}
+
+test "a heavy stream can get a spare bit from each light one" {
+  streams = List.filled(10, stream(0, 0, 9000, 1)) + [stream(0, 0, 9000, 1000)]
+  expect rates(streams, 999).last() == 999  // Its exact share is just over 989.
 }
 
 test "the extremes" {
