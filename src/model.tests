@@ -1,0 +1,200 @@
+// Compares the text of each reply with a slow model, which is written from README.md and NOTES.md
+// and shares no code with the service.
+import addr { Addr }
+import tasks
+import ./protocol
+import ./registry { Registry, Senders }
+import ./service
+
+with Senders = Registry.new()
+
+type Name = audio | camera | screen | slides | chat
+type Priority = Int where 0 <= it <= 2
+type Small = Int where 0 <= it <= 12
+type Estimate = Int where 0 <= it <= 60
+type Weight = Int where 1 <= it <= 1000
+
+data Stream { name: Name, priority: Priority, minimum: Small, room: Small, weight: Weight }
+
+type Ask = register(Stream) | remove(Name) | estimate(Estimate) | close
+
+data Numbered { number: Int, ask: Ask }
+
+data ModelSender {
+  token: Text,
+  is_open: Bool = true,
+  silence: Duration = 0s,
+  streams: List<Stream> = [],
+  last_change: Numbered? = none,
+  last_estimate: Numbered? = none,
+  last_answer: Text = "",
+  answered_streams: Int = 0,
+}
+
+fn Ask.verb(self) -> Str {
+  match self {
+    :register(_) => "register"
+    :remove(_) => "remove"
+    :estimate(_) => "estimate"
+    :close => "close"
+  }
+}
+
+fn Numbered.datagram(self, token: Str) -> Text {
+  arguments = match @ask {
+    :register(Stream { name, priority, minimum, room, weight }) =>
+      "{name.name} {priority} {minimum} {minimum + room} {weight}"
+    :remove(name) => "{name.name}"
+    :estimate(estimate) => "{estimate}"
+    :close => ""
+  }
+
+  "{@ask.verb()} {@number} {token} {arguments}"
+}
+
+// The lines that follow the first in an answer.
+fn divided(streams: [Stream], estimate: Int) -> Text {
+  var running = List<Stream>(), paused = List<Stream>(), left = estimate
+  for priority in [2, 1, 0] {
+    is_outranked = not paused.is_empty()
+    for stream in streams.filter(stream => stream.priority == priority) {
+      if is_outranked or stream.minimum > left {
+        paused.push(stream)
+      } else {
+        running.push(stream)
+        left -= stream.minimum
+      }
+    }
+  }
+
+  var rates = running.map(stream => Int(stream.minimum))
+  for _ in 0..left {
+    hungry = List
+      .filled_by(running.size, at => at)
+      .filter(at => rates[at] < running[at].minimum + running[at].room)
+    next = hungry.min_by(
+      at => (-running[at].priority, (1000 * (rates[at] + 1)).ceil_div(running[at].weight), at)
+    ) else break
+    rates[next] += 1
+  }
+
+  var lines = ""
+  for at, stream in running { lines.add("{stream.name.name} {rates[at]} running\n") }
+  for stream in paused { lines.add("{stream.name.name} 0 paused\n") }
+  lines
+}
+
+fn ModelSender.reply(edit self, request: Numbered, is_owner: Bool, may_grow: Bool) -> Text {
+  subject = "{request.ask.verb()} {request.number}"
+  if request.ask is :close {
+    if is_owner { @is_open = false }
+    return "ok {subject}\n"
+  }
+
+  if not (is_owner and @is_open) { return "error {subject} unknown_sender\n" }
+  last = if request.ask is :estimate(_) { @last_estimate } else { @last_change }
+  if last != request {
+    if last is some(used) and request.number <= used.number { return "error {subject} stale\n" }
+    if @grows(request.ask) and not may_grow { return "error {subject} out_of_memory\n" }
+    @carry_out(request)
+  }
+
+  @silence = 0s
+  :estimate(estimate) = request.ask else return "ok {subject}\n"
+  "ok {subject} {estimate}\n{@last_answer}"
+}
+
+fn ModelSender.grows(self, ask: Ask) -> Bool {
+  match ask {
+    :register(stream) => @streams.all(other => other.name != stream.name)
+    :estimate(_) => @streams.size > @answered_streams
+    :remove(_) | :close => false
+  }
+}
+
+fn ModelSender.carry_out(edit self, request: Numbered) {
+  match request.ask {
+    :register(stream) => match @streams.find_where(other => other.name == stream.name) {
+      some(at) => @streams[at] = stream
+      none => @streams.push(stream)
+    }
+    :remove(name) => @streams.retain(stream => stream.name != name)
+    :estimate(estimate) => {
+      @last_answer = divided(@streams, estimate)
+      @answered_streams = @streams.size
+    }
+    :close => {}
+  }
+
+  if request.ask is :estimate(_) { @last_estimate = request } else { @last_change = request }
+}
+
+const home: Addr = :v4(1)
+const elsewhere: Addr = :v6(0, 1)
+
+fn send(address: Addr, datagram: Str, may_grow: Bool = true) -> Text {
+  request = protocol.parse(datagram) else panic("the tests send only requests")
+  protocol.format(request, service.handle(address, request, may_grow))
+}
+
+fn open() -> ModelSender {
+  ModelSender { token: send(home, "open 0").trim().trim_prefix("ok open 0 ") }
+}
+
+// Sends a request that nothing should stop.
+fn expect_agreement(edit sender: ModelSender, request: Numbered) {
+  expected = sender.reply(request, is_owner: true, may_grow: true)
+  expect send(home, request.datagram(sender.token)) == expected
+}
+
+test "every estimate is divided as the model divides it" (streams: List<Stream>) {
+  var sender = open()
+  for number, stream in streams {
+    expect_agreement(edit sender, Numbered { number, ask: :register(stream) })
+  }
+
+  for estimate in 0..=60 {
+    expect_agreement(edit sender, Numbered { number: estimate, ask: :estimate(estimate) })
+  }
+}
+
+// What befalls a request. One that's `late` has an earlier number, and `copy_of` sends an earlier
+// datagram in its place.
+type Fate = on_time | late(Small) | copy_of(Small) | stolen | short_of_memory
+
+type Step = request(is_first_sender: Bool, ask: Ask, fate: Fate) | wait
+
+test "two senders' replies are the model's, whatever befalls their requests" (steps: List<Step>) {
+  var senders = [open(), open()], sent = List<Numbered>()
+  for turn, step in steps {
+    :request(is_first_sender, ask, fate) = step else {
+      _ = tasks.sleep(150s)
+      Senders.close_silent(Clock.monotonic())
+      for edit sender in senders {
+        sender.silence += 150s
+        if sender.silence >= 5m { sender.is_open = false }
+      }
+
+      continue
+    }
+
+    request = match fate {
+      :late(turns) => Numbered { number: max(turn - turns, 0), ask }
+      :copy_of(back) if back < sent.size => sent[sent.size - 1 - back]
+      else => Numbered { number: turn, ask }
+    }
+
+    sent.push(request)
+    edit sender = senders[if is_first_sender { 0 } else { 1 }]
+    (is_owner, may_grow) = (fate is not :stolen, fate is not :short_of_memory)
+    reply = send(if is_owner { home } else { elsewhere }, request.datagram(sender.token), may_grow)
+    expect reply == sender.reply(request, is_owner, may_grow)
+
+    // A sender that has been seen to be closed is opened again, so that later steps still count.
+    if is_owner and reply.ends_with(" unknown_sender\n") { sender = open() }
+  }
+
+  for edit sender in senders {
+    expect_agreement(edit sender, Numbered { number: steps.size, ask: :estimate(40) })
+  }
+}
