@@ -4,7 +4,6 @@ import tasks
 import server/scenarios {
   TestHost, checkpoint, host, send_sigterm, udp_connect_to, wait, write_bytes,
 }
-import ./sender { max_streams }
 
 with scenarios
 
@@ -210,7 +209,7 @@ test "late requests don't keep a sender open" {
 test "a full sender can still change and remove streams" {
   with_server(() => {
     token = open()
-    for n in 0..max_streams {
+    for n in 0..256 {
       expect send("register {n} {token} s{n} 0 1 1 1").starts_with("ok")
     }
 
@@ -218,7 +217,7 @@ test "a full sender can still change and remove streams" {
     expect send("register 301 {token} s0 0 2 2 1") == "ok register 301\n"
     expect send("remove 302 {token} s1") == "ok remove 302\n"
     expect send("register 303 {token} more 0 1 1 1") == "ok register 303\n"
-    expect send("estimate 1 {token} 1000").count("running") == max_streams
+    expect send("estimate 1 {token} 1000").count("running") == 256
   })
 }
 
@@ -260,8 +259,8 @@ test "a datagram that isn't a request gets no reply" {
     }
 
     expect send([0, 1, 0xff, 0xfe]) == ""
-    expect send("open 1".pad_end(max_request_size + 1)) == ""
-    expect send("open 1".pad_end(max_request_size)).starts_with("ok open 1 ")
+    expect send("open 1".pad_end(1025)) == ""
+    expect send("open 1".pad_end(1024)).starts_with("ok open 1 ")
   })
 }
 

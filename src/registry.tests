@@ -1,9 +1,11 @@
+// The claims take their limits from the code, so these tests spell out README.md's.
+
 fn key(host: u32, serial: Int) -> SenderKey {
   SenderKey { address: :v4(host), token: serial.hex(32) }
 }
 
 fn Registry.fill_address(edit self, host: u32, now: MonotonicTime) {
-  for serial in 0..max_senders_per_address { expect @open(key(host, serial), now) }
+  for serial in 0..5_000 { expect @open(key(host, serial), now) }
 }
 
 test "a token is no use from another address" {
@@ -29,11 +31,11 @@ test "one address can't take every place, and closing a sender frees one" {
 test "a full registry has room again once its senders have been silent" {
   var registry = Registry.new()
   start = Clock.monotonic()
-  for host in 0..max_senders / max_senders_per_address { registry.fill_address(u32(host), start) }
-  registry.close_silent(start + max_silence - 1ms)
+  for host in 0..4 { registry.fill_address(u32(host), start) }
+  registry.close_silent(start + 5m - 1ms)
   expect not registry.open(key(99, 0), start)
 
-  registry.close_silent(start + max_silence)
+  registry.close_silent(start + 5m)
   expect registry.senders.is_empty() and registry.counts.is_empty()
   expect registry.open(key(99, 0), start)
 }
@@ -43,6 +45,6 @@ test "a key that's in use can't be opened again" {
   start = Clock.monotonic()
   expect registry.open(key(1, 7), start)
   expect not registry.open(key(1, 7), start + 1s)
-  registry.close_silent(start + max_silence)
+  registry.close_silent(start + 5m)
   expect registry.senders.is_empty() and registry.counts.is_empty()
 }
