@@ -101,6 +101,34 @@ test "each division and each paused stream is logged once, without the whole tok
   })
 }
 
+test "a division that pauses nothing is logged too, and a refused estimate isn't" {
+  with_server(() => {
+    token = open_call()
+    since = checkpoint()
+    _ = send("estimate 7 {token} 2064000")
+    expect send("estimate 6 {token} 100000") == "error estimate 6 stale\n"
+    sender = "sender=\"127.0.0.1/{token.first_bytes(8)}\""
+    rates = `rates="audio:64000 camera:500000 screen:1500000"`
+    expect since.log_lines()
+      == ["info: divided {sender} number=7 estimate=2064000 allocated=2064000 paused=0 {rates}"]
+  })
+}
+
+test "the log has every rate of the largest sender" {
+  with_server(() => {
+    token = open()
+    rate = 1_000_000_000_000 / 256
+    names = List.filled_by(256, number => number.zero_pad(64))
+    for number, name in names {
+      expect send("register {number} {token} {name} 0 {rate} {rate} 1").starts_with("ok")
+    }
+
+    since = checkpoint()
+    _ = send("estimate 1 {token} 1000000000000")
+    expect since.was_logged(names.map(name => "{name}:{rate}").join(" "))
+  })
+}
+
 test "senders don't see each other's streams, even on one socket" {
   with_server(() => {
     (token, other) = (open_call(), open())

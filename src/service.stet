@@ -90,6 +90,18 @@ pub fn handle(address: Addr, request: Request, may_grow: Bool) -> Reply {
   claim if request.command is some(:open) { result is :opened(_) | :refused(_) }
   claim if request.command is some(:close(_)) { result is :done and Senders.close called }
 
+  // A new division is logged once, as it's answered. A repeat or a refusal isn't.
+  claim before division_log.record(key, number, _) {
+    is_named(key, address, request) and number == request.number
+  }
+
+  claim every division_log.record(_, _, logged) returned _ { result == :divided(logged) }
+  claim division_log.record.calls.size == Int(
+    result is :divided(_)
+      and last Senders.find returned some(found)
+      and found.last_division?.number != request.number
+  )
+
   carry_out(address, request, may_grow) catch refusal { :refused(refusal) }
 }
 
