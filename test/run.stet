@@ -1,6 +1,6 @@
 // Runs the built server over real sockets: with the largest sender, with as many senders as one
-// address may have, and with too little memory. PROGRAM is the server's path, and PORT is a free
-// port.
+// address may have, with too little memory, and with a log that nobody reads. PROGRAM is the
+// server's path, and PORT is a free port.
 import exec
 import net
 import settings
@@ -99,7 +99,22 @@ fn ask_to_grow(socket: net.Socket, request: Str) -> Text? {
   reply
 }
 
-fn with_server(port: net.Port, memory: Str, work: fn()) {
+// These estimates are logged in about 10 MB, which is far more than can wait to be written.
+fn try_flooding_the_log(socket: net.Socket) {
+  token = open(socket)
+  var all_paused = ""
+  for number in 0..max_streams {
+    name = number.zero_pad(64)
+    expect_reply(socket, "register {number} {token} {name} 0 1 1 1", "ok register {number}\n")
+    all_paused.add("{name} 0 paused\n")
+  }
+
+  for number in 0..200 {
+    expect_reply(socket, "estimate {number} {token} 0", "ok estimate {number} 0\n{all_paused}")
+  }
+}
+
+fn with_server(port: net.Port, memory: Str, log: exec.Stdio = :default, work: fn()) {
   program = Env.get("PROGRAM") else panic("PROGRAM isn't set")
   command = exec.any_program("env", [
     "STET_MEMORY={memory}",
@@ -107,8 +122,8 @@ fn with_server(port: net.Port, memory: Str, work: fn()) {
     "--listen",
     "127.0.0.1:{port}",
   ])
-  :started(server) =
-    exec.start(command, exec.Start { output: :pipe }) else panic("the server didn't start")
+  :started(server) = exec.start(command, exec.Start { output: :pipe, error: log })
+    else panic("the server didn't start")
   if Exec.stream(server, :output)?.next() is none { panic("the server didn't start") }
   work()
   if exec.stop(server, :term, 10s) is not :exited(0) { panic("the server didn't stop cleanly") }
@@ -129,4 +144,5 @@ fn main() {
   })
 
   with_server(port, memory: "64M", () => try_running_out_of_memory(connect(port)))
+  with_server(port, memory: "1G", log: :pipe, () => try_flooding_the_log(connect(port)))
 }
