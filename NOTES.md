@@ -11,6 +11,9 @@
   then the next.
 - **Who is a sender?** The spec has no accounts, so anyone who can reach the port may open a sender,
   and whoever has its token at the same IP address acts for it.
+- **Should a late `close` be refused?** Here it isn't numbered with the other requests, so it closes
+  the sender even if it arrives after one that was sent later. Rule 6 takes it that an app doesn't
+  use a token once it has sent `close`.
 
 ## Rules that must always hold
 1. The rates in an answer never add up to more than its estimate.
@@ -23,6 +26,7 @@
    division or wholly out of it.
 6. A late or repeated datagram never undoes a newer one.
 7. Nobody else can see or change my streams.
+8. A request that's refused changes nothing.
 
 ## Other rules
 - An answer lists the running streams and then the paused ones, each by falling priority and then in
@@ -37,6 +41,7 @@
 - Each estimate is divided afresh, so a paused stream resumes as soon as one has room for it.
 - A repeated estimate gets its first answer even if the streams have changed since, and isn't logged
   again. A repeated `open` opens a second sender.
+- A refused request doesn't use up its number, so a copy that arrives later may be accepted.
 - A datagram gets no reply if it's over 1,024 bytes, or doesn't begin with a verb and a number from
   0 to 2^56.
 - An answer is always one datagram, of up to 23 KB. One that's larger than the path's MTU relies on

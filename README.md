@@ -74,19 +74,53 @@ For every division:
   while one of a higher priority is paused.
 - No stream is above its minimum while a running one that's below its maximum has a higher priority,
   or the same priority and less for its weight, give or take 1 bit per second in each rate.
+- Within a priority, a bit that doesn't divide evenly goes to the stream that would then have the
+  least for its weight, as NOTES.md says, and in a tie to the one that's listed first.
 
-For one sender:
-- A new estimate's division has each of its streams exactly once.
+For every request:
+- It's read just as it was written. A datagram whose words fit a row of the table above is read as
+  that request, and no other datagram is.
+- It's carried out once, for the address that it came from, and its one reply is addressed there.
+- It only reaches the sender that has both its token and its address. Nothing that it learns from
+  the table of senders depends on another sender's streams. A token is 16 random bytes.
+- A new estimate is divided among the streams that its sender has, each exactly once, and that
+  division is passed to the log once.
 - A registration or a removal that's accepted changes just the stream that it names.
-- A change or an estimate whose number isn't above the last of its kind changes nothing.
+- A change or an estimate whose number isn't above the last of its kind changes no stream. A copy of
+  the last isn't `stale`, and gets the same reply if it's accepted. Any other is refused.
+- A refusal changes nothing, and doesn't end a sender's silence. An accepted change or estimate does.
+- It's only refused for a reason that's true. For `out_of_memory`, that only means that memory was
+  short.
+- An app that splits an answer into lines and words finds each stream's name, rate and state as they
+  were divided, and those rates add up to no more than the estimate.
+
+For the table of senders:
+- It keeps both limits on senders, and only turns a new token away if one of them has been reached.
+- Opening, changing or closing one sender leaves the others as they were.
+- A sweep closes exactly the senders that have been silent for too long.
 
 No request can make the parsing or the division overflow, or read out of range.
 
+### Where the proofs stop
+
+- They're about one request, or one change to the table. That nothing comes between finding a sender
+  and saving it rests on an `atomic` block.
+- They take each limit, and the characters of a name, from the code. Tests compare those with the
+  numbers on this page.
+- They believe a datagram's source address. They don't hide how busy the server is, which shows in
+  `too_many_senders`, `out_of_memory` and how long a reply takes.
+
 ## What's only tested
 
-- Reading requests, writing replies and the log.
+src/model.tests compares the replies to generated requests with those of a slow, plain model. It and
+the other tests cover:
 - That requests which race are answered as if they came one at a time.
-- That senders are kept apart, the limits on senders and memory, and closing silent senders.
-- The order of an answer's lines, and which of two equal streams is paused or gets a spare bit.
+- The order of an answer's lines, and so which of two streams of one priority is paused or wins a
+  tie.
+- That a datagram's bytes are passed on from the socket, that a long one is dropped, and the text of
+  the reply to `open`.
+- Noticing that memory is short, and which requests are then refused.
+- That the sweep for silent senders runs.
+- The text of the log, and that a log which isn't read doesn't hold up answers.
 
-That the table of senders agrees with its counts is checked at run time, as senders are closed.
+That a sender is still open when it's saved is checked at run time.
