@@ -153,8 +153,8 @@ fn format_streams(division: Division) -> Text {
 
   var lines = ""
   for at, grant in division.running {
+    // The text so far has a row for each stream that's done.
     invariant reads_as(lines, running_rows(division.running[..at]))
-    invariant lines.is_empty() or lines.bytes.last() == '\n'
 
     proof adds_a_row(
       lines,
@@ -168,7 +168,6 @@ fn format_streams(division: Division) -> Text {
 
   for at, stream in division.paused {
     invariant reads_as(lines, running_rows(division.running) + paused_rows(division.paused[..at]))
-    invariant lines.is_empty() or lines.bytes.last() == '\n'
 
     proof adds_a_row(
       lines,
@@ -203,10 +202,7 @@ pub proof fn written_rates_fit(request: Request, division: Division) {
 proof fn running_rates_read_back(grants: [Grant]) {
   claim running_rows(grants).sum(row => rate_in(row)) == grants.sum(grant => grant.rate)
 
-  if grants.last() is some(last) {
-    running_rates_read_back(grants[..grants.size - 1])
-    decimal_back(last.rate)
-  }
+  if grants.last() is some(last) { running_rates_read_back(grants[..grants.size - 1]) }
 }
 
 proof fn adds_a_row(text: [u8], rows: [[[u8]]], name: [u8], rate: [u8], state: [u8]) {

@@ -80,8 +80,10 @@ fn highest_level_within(streams: [Stream], estimate: Rate) -> Level {
 
   var low: Level = 0, high: Level = top_level + 1
   while high - low > 1 {
-    // The estimate can always pay for `low`, and never for `high` unless that's above the top.
+    // The estimate can always pay for `low`.
     invariant low < high and total_at(streams, low) <= estimate
+
+    // It can never pay for `high`, unless that's above the top.
     invariant high > top_level or total_at(streams, high) > estimate
 
     middle = low + (high - low) / 2
@@ -114,22 +116,6 @@ proof fn one_level_is_rounded_fairly(a: Grant, b: Grant, level: Level, wins_ties
   require is_at_level(a, level), is_at_level(b, level)
   require wins_ties or a.rate == rate_at(a.stream, level) or b.rate == rate_at(b.stream, level + 1)
   claim is_rounded_fairly(a, b, wins_ties)
-
-  if a.rate > a.stream.minimum
-      and b.rate < b.stream.maximum
-      and a.stream.priority == b.stream.priority {
-    depth = depth_at(a.stream.priority, level)
-    next_depth = depth_at(a.stream.priority, level + 1)
-    share_reaches(a.rate, a.stream.weight, depth)
-    share_reaches(a.rate, a.stream.weight, next_depth)
-    share_reaches(b.rate + 1, b.stream.weight, depth)
-    share_reaches(b.rate + 1, b.stream.weight, next_depth)
-  }
-}
-
-proof fn share_reaches(rate: Int, weight: Weight, depth: Int) {
-  require rate >= 0, depth >= 0
-  claim (weight * depth / max_weight >= rate) == (depth >= per_weight(rate, weight))
 }
 
 // Returns a grant for each stream, in the same order.
