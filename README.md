@@ -78,8 +78,8 @@ For every division:
   least for its weight, as NOTES.md says, and in a tie to the one that's listed first.
 
 For every request:
-- It's read just as it was written. A datagram whose words fit a row of the table above is read as
-  that request, and no other datagram is.
+- It's read just as it was written. Words that fit a row of the protocol's table are read as that
+  request, and no other words are.
 - It's carried out once, for the address that it came from, and its one reply is addressed there.
 - It only reaches the sender that has both its token and its address. Nothing that it learns from
   the table of senders depends on another sender's streams. A token is 16 random bytes.
@@ -88,9 +88,10 @@ For every request:
 - A registration or a removal that's accepted changes just the stream that it names.
 - A change or an estimate whose number isn't above the last of its kind changes no stream. A copy of
   the last isn't `stale`, and gets the same reply if it's accepted. Any other is refused.
-- A refusal changes nothing, and doesn't end a sender's silence. An accepted change or estimate does.
+- A refusal changes nothing. An accepted change or estimate ends a sender's silence, and a refused
+  one doesn't.
 - It's only refused for a reason that's true. For `out_of_memory`, that only means that memory was
-  short.
+  short. A random token that's already in use would count as `too_many_senders`.
 - An app that splits an answer into lines and words finds each stream's name, rate and state as they
   were divided, and those rates add up to no more than the estimate.
 

@@ -58,6 +58,10 @@ fn answer(socket: net.Socket, datagram: Datagram) {
   // Nothing else is sent, and a request is carried out once and gets one reply.
   claim never uses Udp except [Udp.reply]
   claim service.handle.calls.size <= 1
+  claim if datagram.peer.endpoint() is not none and protocol.parse(datagram.bytes) is not none {
+    service.handle called
+  }
+
   claim if succeeds { Udp.reply.calls.size == service.handle.calls.size }
 
   // Only a Unix socket's peers have no endpoint, and they can't be replied to.
