@@ -45,6 +45,15 @@ test "a request that needs no more memory is accepted when it's short" {
   expect find(token) is none
 }
 
+test "an estimate for a longer name than the last one's is refused when memory is short" {
+  token = open()
+  expect send("register 1 {token} a 0 10 20 1") == :done
+  expect send("estimate 1 {token} 100") is :divided(_)
+  expect send("remove 2 {token} a") == :done
+  expect send("register 3 {token} {"a".repeat(64)} 0 10 20 1") == :done
+  expect send("estimate 2 {token} 100", may_grow: false) == :refused(:out_of_memory)
+}
+
 test "a refused request doesn't end a sender's silence" {
   token = open_growing()
   (request, refusal) = each(

@@ -75,21 +75,40 @@ fn try_running_out_of_memory(socket: net.Socket) {
   early = open(socket)
   expect_reply(socket, "register 1 {early} audio 0 10 20 1", "ok register 1\n")
   expect_reply(socket, "estimate 1 {early} 15", "ok estimate 1 15\naudio 15 running\n")
-  while add_large_sender(socket) {}
+  while add_large_sender(socket, first_estimate: 1000) is not none {}
   expect_reply(socket, "estimate 2 {early} 12", "ok estimate 2 12\naudio 12 running\n")
   expect_reply(socket, "remove 2 {early} audio", "ok remove 2\n")
 }
 
-// Returns false if the server was out of memory.
-fn add_large_sender(socket: net.Socket) -> Bool {
-  opened = ask_to_grow(socket, "open 0") else return false
+// Fills the server with senders whose streams are all paused, and then their paths recover.
+fn try_resuming_when_full(socket: net.Socket) {
+  var tokens = List<Text>()
+  while add_large_sender(socket, first_estimate: 0) is some(token) { tokens.push(token) }
+  if tokens.is_empty() { panic("there was no room for any sender") }
+
+  for turn, estimate in [max_streams / 2, max_streams, 0] {
+    var answer = "ok estimate {turn + 2} {estimate}\n"
+    for number in 0..max_streams {
+      outcome = if number < estimate { "1 running" } else { "0 paused" }
+      answer.add("{number.zero_pad(64)} {outcome}\n")
+    }
+
+    for token in tokens {
+      expect_reply(socket, "estimate {turn + 2} {token} {estimate}", answer)
+    }
+  }
+}
+
+// Returns its token, or none if the server was out of memory. Each stream needs 1 bit per second.
+fn add_large_sender(socket: net.Socket, first_estimate: Int) -> Text? {
+  opened = try ask_to_grow(socket, "open 0")
   token = opened.trim().trim_prefix("ok open 0 ")
   for number in 0..max_streams {
-    request = "register {number} {token} {number.zero_pad(64)} 0 1 1 1"
-    if ask_to_grow(socket, request) is none { return false }
+    _ = try ask_to_grow(socket, "register {number} {token} {number.zero_pad(64)} 0 1 1 1")
   }
 
-  ask_to_grow(socket, "estimate 1 {token} 1000") is not none
+  _ = try ask_to_grow(socket, "estimate 1 {token} {first_estimate}")
+  token
 }
 
 fn ask_to_grow(socket: net.Socket, request: Str) -> Text? {
@@ -144,5 +163,6 @@ fn main() {
   })
 
   with_server(port, memory: "64M", () => try_running_out_of_memory(connect(port)))
+  with_server(port, memory: "64M", () => try_resuming_when_full(connect(port)))
   with_server(port, memory: "1G", log: :pipe, () => try_flooding_the_log(connect(port)))
 }
