@@ -1,3 +1,4 @@
+import bytes
 import sim { Sim }
 import ./registry { Registry, Token }
 
@@ -52,6 +53,38 @@ test "an estimate for a longer name than the last one's is refused when memory i
   expect send("remove 2 {token} a") == :done
   expect send("register 3 {token} {"a".repeat(64)} 0 10 20 1") == :done
   expect send("estimate 2 {token} 100", may_grow: false) == :refused(:out_of_memory)
+}
+
+type NameSize = Int where 1 <= it <= 64
+type Small = Int where 0 <= it <= 20
+
+// `remove` picks one of the names that have been registered.
+type Step = register(NameSize, minimum: Small) | remove(Small) | estimate(Small)
+
+fn Step.datagram(self, number: Int, token: Token, names: [Text]) -> Text {
+  match self {
+    :register(size, minimum) => "register {number} {token} {"a".repeat(size)} 0 {minimum} 20 1"
+    :remove(pick) => "remove {number} {token} {names[pick % names.size]}"
+    :estimate(estimate) => "estimate {number} {token} {estimate}"
+  }
+}
+
+// The runtime's measure of a sender. It remembers one change, whose name may be of any size, so
+// this first makes that the same one each time.
+fn measure(token: Token, number: Int) -> Int {
+  expect send("remove {number} {token} nothing") == :done
+  bytes.memory_size(find(token)) else panic("a sender is plain data")
+}
+
+test "no request makes a sender larger when memory is short" (steps: List<(Step, Bool)>) {
+  token = open()
+  var names: List<Text> = ["a"]
+  for turn, (step, may_grow) in steps {
+    if step is :register(size, _) { names.push("a".repeat(size)) }
+    before = measure(token, 3 * turn)
+    _ = send(step.datagram(3 * turn + 1, token, names), may_grow)
+    expect may_grow or measure(token, 3 * turn + 2) <= before
+  }
 }
 
 test "a refused request doesn't end a sender's silence" {
