@@ -47,7 +47,7 @@
 - An answer is always one datagram, of up to 23 KB. One that's larger than the path's MTU relies on
   IP fragmentation.
 - Only an accepted request ends a sender's silence. Silent senders are looked for every 10 seconds.
-- When memory is short, only requests that would add to it are refused: an `open`, a new stream, or
-  an estimate for more streams than the sender's last one had.
+- When memory is short, only requests that could add to it are refused: an `open`, a new stream, or
+  an estimate for a stream that the sender's last one didn't have. Streams still pause and resume.
 - The log names a sender by its address and the first 8 characters of its token. If the log isn't
   read fast enough, lines are dropped and counted, and answers aren't held up.

@@ -28,7 +28,7 @@ data ModelSender {
   last_change: Numbered? = none,
   last_estimate: Numbered? = none,
   last_answer: Text = "",
-  answered_streams: Int = 0,
+  answered_names: List<Name> = [],
 }
 
 fn Ask.verb(self) -> Str {
@@ -107,7 +107,7 @@ fn ModelSender.reply(edit self, request: Numbered, is_owner: Bool, may_grow: Boo
 fn ModelSender.grows(self, ask: Ask) -> Bool {
   match ask {
     :register(stream) => @streams.all(other => other.name != stream.name)
-    :estimate(_) => @streams.size > @answered_streams
+    :estimate(_) => @streams.any(stream => not @answered_names.has(stream.name))
     :remove(_) | :close => false
   }
 }
@@ -121,7 +121,7 @@ fn ModelSender.carry_out(edit self, request: Numbered) {
     :remove(name) => @streams.retain(stream => stream.name != name)
     :estimate(estimate) => {
       @last_answer = divided(@streams, estimate)
-      @answered_streams = @streams.size
+      @answered_names = @streams.map(stream => stream.name)
     }
     :close => {}
   }

@@ -18,16 +18,19 @@ pub type Refusal =
   | too_many_streams
   | out_of_memory
 
-// `is_repeat` means that the division was made for an earlier copy of the request.
+// `is_repeat` means that the division was already made for an earlier copy of the request.
 pub data Answer { division: Division, is_repeat: Bool }
 
 data NumberedChange { number: Size, change: Change }
-pub data NumberedDivision { number: Size, division: Division }
+
+// A copy of an estimate is answered by dividing it again, among the streams that it first had. The
+// division itself isn't kept, since the memory that it takes changes as streams pause and resume.
+pub data NumberedEstimate { number: Size, estimate: Rate, streams: List<Stream> }
 
 pub type Sender {
   streams: List<Stream>,  // in the order that they were first registered
   last_change: NumberedChange?,
-  pub readonly last_division: NumberedDivision?,
+  pub readonly last_estimate: NumberedEstimate?,
 }
   claim @streams.size <= max_streams
   claim has_distinct_names(@streams)
@@ -64,8 +67,8 @@ pub spec fn Sender.refusal_of_change(self, number: Size, change: Change) -> Refu
 }
 
 pub spec fn Sender.refusal_of_estimate(self, number: Size, estimate: Rate) -> Refusal? {
-  last = @last_division else return none
-  is_copy = number == last.number and estimate == last.division.estimate
+  last = @last_estimate else return none
+  is_copy = number == last.number and estimate == last.estimate
   if number > last.number or is_copy { none } else { :stale }
 }
 
@@ -74,7 +77,7 @@ pub spec fn Sender.follows_change(self, before: Sender, number: Size, change: Ch
   if before.last_change is some(last) and number <= last.number { return self == before }
   is_applied(change, before.streams, @streams)
     and @last_change == NumberedChange { number, change }
-    and @last_division == before.last_division
+    and @last_estimate == before.last_estimate
 }
 
 // This is what `before` became when it answered the estimate with `answer`.
@@ -85,22 +88,33 @@ pub spec fn Sender.follows_estimate(
   estimate: Rate,
   answer: Division,
 ) -> Bool {
-  is_new = before.last_division is not some(last) or number > last.number
-  answer.estimate == estimate
-    and @last_division == NumberedDivision { number, division: answer }
+  is_new = before.last_estimate is not some(last) or number > last.number
+  kept = @last_estimate else return false
+  kept.number == number
+    and kept.estimate == estimate
+    and answer.estimate == estimate
+    and answer == division.divide(kept.streams, estimate)
     and @streams == before.streams
     and @last_change == before.last_change
-    and if is_new { answer == division.divide(before.streams, estimate) } else { self == before }
+    and if is_new { kept.streams == before.streams } else { self == before }
 }
 
 pub fn Sender.new() -> Sender {
-  Sender { streams: [], last_change: none, last_division: none }
+  Sender { streams: [], last_change: none, last_estimate: none }
 }
 
-// How many copies of streams the sender holds, which is what its memory grows with.
-pub fn Sender.footprint(self) -> Int {
-  last = @last_division else return @streams.size
-  @streams.size + last.division.running.size + last.division.paused.size
+// A sender only takes more memory than it did if one of its two lists has gained a name.
+pub fn Sender.may_be_larger_than(self, before: Sender) -> Bool {
+  has_new_name(@streams, before.streams) or has_new_name(@last_estimated(), before.last_estimated())
+}
+
+fn Sender.last_estimated(self) -> [Stream] {
+  if @last_estimate is some(last) { last.streams } else { [] }
+}
+
+fn has_new_name(streams: [Stream], before: [Stream]) -> Bool {
+  known = Set.of(before.map(stream => stream.name))
+  streams.any(stream => not known.has(stream.name))
 }
 
 pub fn Sender.apply(edit self, number: Size, change: Change) fails Refusal {
@@ -113,7 +127,7 @@ pub fn Sender.apply(edit self, number: Size, change: Change) fails Refusal {
 
   claim if is_new and (old @streams.size < max_streams or change is :remove(_)) { succeeds }
   claim if succeeds { @last_change == NumberedChange { number, change } }
-  claim @last_division == old @last_division
+  claim @last_estimate == old @last_estimate
 
   // `service.handle` passes this one on to the reply.
   claim if (old self).refusal_of_change(number, change) is some(refusal) {
@@ -146,7 +160,7 @@ fn register(edit streams: List<Stream>, stream: Stream) fails Refusal {
 }
 
 pub fn Sender.divide(edit self, number: Size, estimate: Rate) -> Answer fails Refusal {
-  spec is_new = old @last_division is not some(last) or number > last.number
+  spec is_new = old @last_estimate is not some(last) or number > last.number
   claim if is_new {
     succeeds
       and is_permutation(result.division.streams(), @streams)
@@ -157,7 +171,9 @@ pub fn Sender.divide(edit self, number: Size, estimate: Rate) -> Answer fails Re
 
   claim if succeeds {
     result.division.estimate == estimate
-      and @last_division == NumberedDivision { number, division: result.division }
+      and @last_estimate is some(kept)
+      and kept.number == number
+      and result.division == division.divide(kept.streams, kept.estimate)
   }
 
   claim @streams == old @streams and @last_change == old @last_change
@@ -171,15 +187,14 @@ pub fn Sender.divide(edit self, number: Size, estimate: Rate) -> Answer fails Re
       and result.is_repeat == not is_new
   }
 
-  if @last_division is some(last) and number <= last.number {
-    if number == last.number and estimate == last.division.estimate {
-      return Answer { division: last.division, is_repeat: true }
+  if @last_estimate is some(last) and number <= last.number {
+    if number == last.number and estimate == last.estimate {
+      return Answer { division: division.divide(last.streams, estimate), is_repeat: true }
     }
 
     fail :stale
   }
 
-  divided = division.divide(@streams, estimate)
-  @last_division = NumberedDivision { number, division: divided }
-  Answer { division: divided, is_repeat: false }
+  @last_estimate = NumberedEstimate { number, estimate, streams: @streams }
+  Answer { division: division.divide(@streams, estimate), is_repeat: false }
 }

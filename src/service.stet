@@ -99,7 +99,7 @@ pub fn handle(address: Addr, request: Request, may_grow: Bool) -> Reply {
   claim division_log.record.calls.size == Int(
     result is :divided(_)
       and last Senders.find returned some(found)
-      and found.last_division?.number != request.number
+      and found.last_estimate?.number != request.number
   )
 
   carry_out(address, request, may_grow) catch refusal { :refused(refusal) }
@@ -144,9 +144,9 @@ fn with_sender<T: Owned>(
 ) -> T fails Refusal {
   atomic Senders {
     var sender = Senders.find(key) else fail :unknown_sender
-    footprint = sender.footprint()
+    ceiling: Sender? = if may_grow { none } else { sender }
     outcome = work(edit sender)
-    if sender.footprint() > footprint and not may_grow { fail :out_of_memory }
+    if ceiling is some(found) and sender.may_be_larger_than(found) { fail :out_of_memory }
     Senders.save(key, sender, Clock.monotonic())
     outcome
   }

@@ -1,5 +1,6 @@
 import bytes
 import sim { Sim }
+import ./division
 import ./registry { Registry, Token }
 
 with Senders = Registry.new()
@@ -122,8 +123,9 @@ fn estimate_numbered(number: Int) -> Int { number * 37 % 100 * 10 }
 
 fn is_within_estimate(token: Token) -> Bool {
   sender = find(token) else return false
-  last = sender.last_division else return true
-  last.division.running.sum(grant => Int(grant.rate)) <= estimate_numbered(last.number)
+  last = sender.last_estimate else return true
+  division.divide(last.streams, last.estimate).running.sum(grant => Int(grant.rate))
+    <= estimate_numbered(last.number)
 }
 
 fn pause() { _ = tasks.sleep(Duration.from_ms(Sim.below(3))) }
