@@ -59,6 +59,7 @@ pub fn Registry.find(self, key: SenderKey) -> Sender? { @senders.get(key)?.sende
 
 pub fn Registry.save(edit self, key: SenderKey, take sender: Sender, now: MonotonicTime) {
   claim @senders.get(key) == Entry { sender, heard_at: now }
+  claim @find(key) == sender
   claim @differs_only_at(key, old self)
 
   edit entry = @senders.get(key) else panic("only a sender that was just found is saved")
@@ -67,7 +68,7 @@ pub fn Registry.save(edit self, key: SenderKey, take sender: Sender, now: Monoto
 
 // Does nothing if the sender isn't open.
 pub fn Registry.close(edit self, key: SenderKey) {
-  claim not @senders.has(key)
+  claim not @senders.has(key) and @find(key) is none
   claim @differs_only_at(key, old self)
   claim never panics
 

@@ -100,6 +100,13 @@ pub spec fn Sender.follows_estimate(
 }
 
 pub fn Sender.new() -> Sender {
+  // It has no streams, and has used no numbers.
+  claim result.streams.is_empty()
+  claim every number: Size {
+    (every change: Change { result.refusal_of_change(number, change) is none })
+      and (every estimate: Rate { result.refusal_of_estimate(number, estimate) is none })
+  }
+
   Sender { streams: [], last_change: none, last_estimate: none }
 }
 
