@@ -11,6 +11,8 @@ const sweep_interval = 10s
 
 // Runs until it's canceled.
 pub fn close_silent_senders() {
+  claim before Senders.close_silent(now) { last Clock.monotonic returned now }
+
   while tasks.sleep(sweep_interval) is :woke { Senders.close_silent(Clock.monotonic()) }
 }
 
@@ -82,6 +84,8 @@ pub fn handle(address: Addr, request: Request, may_grow: Bool) -> Reply {
       and any Senders.save(_, saved, _) returned _ { is_outcome(request, found, saved, result) }
   }
 
+  // A silence is timed from the request that began it.
+  claim before Senders.open(_, now) { last Clock.monotonic returned now }
   claim before Senders.save(_, _, now) { last Clock.monotonic returned now }
 
   // A request is only refused for a reason that's true, and a `close` never is.
