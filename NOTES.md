@@ -3,7 +3,12 @@
 ## Open questions about the spec
 - **May a small stream run while a more important one is paused?** The spec only speaks of pausing
   "lower-priority streams", so no: once a stream is paused, so is every stream of a lower priority,
-  even one whose minimum would fit or is 0. Some of the estimate may then go unused.
+  even one whose minimum would fit or is 0. Even the whole estimate may then go unused: a screen
+  that needs 300,000 above audio that needs 32,000 leaves both paused at 299,999.
+- **May a rising estimate pause a stream?** Here it may, since the earlier of two streams of one
+  priority has the first right to run. A camera that runs alone at 299,999 is paused at 300,000, if
+  that's the minimum of a screen that was registered before it. Running streams could be favoured
+  instead, but an answer would then depend on the last one.
 - **Is a weighted share counted on top of the minimum?** Here it isn't. Weights set the whole rates,
   and a minimum only lifts a stream whose share would be smaller. Two streams of equal weight with
   minimums of 0 and 100 split 1000 as 500 and 500.
@@ -14,14 +19,25 @@
 - **Should a late `close` be refused?** Here it isn't numbered with the other requests, so it closes
   the sender even if it arrives after one that was sent later. Rule 6 takes it that an app doesn't
   use a token once it has sent `close`.
+- **Should one caller be kept from crowding out the rest?** The spec sets no quota, so only the
+  number of senders is limited. A sender of 256 streams that sends some thousands of estimates a
+  second makes most of everyone's requests get lost. And 20,000 `open`s from four addresses, which
+  may be forged, shut out new senders for 5 minutes. A limit on pace, and an `open` that has to
+  be confirmed, would stop those.
+- **Should every estimate be answered when memory is short?** Here, if memory runs short between a
+  stream's registration and its first estimate, that sender's estimates are refused until there's
+  room or it removes the stream. Registering could set the room aside instead.
+- **Should a refusal be final?** Here a refused request doesn't use up its number, so a copy that
+  arrives later may be accepted, and an app may have a stream that it was told it couldn't have.
+  Remembering refusals would stop that, but rule 8 would no longer hold.
 
 ## Rules that must always hold
 1. The rates in an answer never add up to more than its estimate.
 2. No stream gets more than its maximum, and none runs below its minimum.
 3. If my estimate covers every minimum, nothing is paused. If it doesn't, the answer names each
    paused stream, and no stream runs while one of a higher priority is paused.
-4. Capacity that a stream could use isn't left over. It goes to higher priorities first, and by
-   weight within a priority.
+4. Capacity that a running stream could use isn't left over. It goes to higher priorities first, and
+   by weight within a priority.
 5. An answer lists each of my streams exactly once. A registration or removal is wholly in a
    division or wholly out of it.
 6. A late or repeated datagram never undoes a newer one.
@@ -36,12 +52,11 @@
 - Within a priority, a bit that doesn't divide evenly goes to the stream that would then have the
   least for its weight, rounded up to a thousandth of a bit. Only a tie goes to the stream that was
   registered first, as it does among equal weights. So weights of 1 and 3 split 5 as 1 and 4, and a
-  heavy stream can get a spare bit from each light one.
+  heavy stream can get a spare bit from each light one, which is about 200 bits a second at most.
 - A stream with a minimum of 0 can be `running` at a rate of 0.
 - Each estimate is divided afresh, so a paused stream resumes as soon as one has room for it.
 - A repeated estimate gets its first answer even if the streams have changed since, and isn't logged
   again. A repeated `open` opens a second sender.
-- A refused request doesn't use up its number, so a copy that arrives later may be accepted.
 - A datagram gets no reply if it's over 1,024 bytes, or doesn't begin with a verb and a number from
   0 to 2^56.
 - An answer is always one datagram, of up to 23 KB. One that's larger than the path's MTU relies on

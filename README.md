@@ -97,8 +97,9 @@ For every request:
 
 For the table of senders:
 - It keeps both limits on senders, and only turns a new token away if one of them has been reached.
+- A new sender has no streams. A sender is found just as it was last saved, and a closed one isn't.
 - Opening, changing or closing one sender leaves the others as they were.
-- A sweep closes exactly the senders that have been silent for too long.
+- A sweep closes exactly the senders that have been silent for too long by the server's clock.
 
 No request can make the parsing or the division overflow, or read out of range.
 
@@ -108,6 +109,8 @@ No request can make the parsing or the division overflow, or read out of range.
   and saving it rests on an `atomic` block.
 - They take each limit, and the characters of a name, from the code. Tests compare those with the
   numbers on this page.
+- They read a datagram after any bytes that aren't UTF-8 have been replaced, and take any word of 32
+  bytes as a token. So a damaged token may be treated as unknown, and not as a `bad_request`.
 - They believe a datagram's source address. They don't hide how busy the server is, which shows in
   `too_many_senders`, `out_of_memory` and how long a reply takes.
 
@@ -120,7 +123,8 @@ the other tests cover:
   tie.
 - That a datagram's bytes are passed on from the socket, that a long one is dropped, and the text of
   the reply to `open`.
-- Noticing that memory is short, and which requests are then refused.
+- Noticing that memory is short, which requests are then refused, and that the others don't make a
+  sender larger, apart from the one name in its last change.
 - That the sweep for silent senders runs.
 - The text of the log, and that a log which isn't read doesn't hold up answers.
 
