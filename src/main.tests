@@ -1,5 +1,6 @@
 // These tests run the real main on a simulated network and clock.
 import concurrency_check { Call, Timing }
+import runtime
 import tasks
 import server/scenarios {
   TestHost, checkpoint, host, send_sigterm, udp_connect_to, wait, write_bytes,
@@ -246,6 +247,76 @@ test "a full sender can still change and remove streams" {
     expect send("remove 302 {token} s1") == "ok remove 302\n"
     expect send("register 303 {token} more 0 1 1 1") == "ok register 303\n"
     expect send("estimate 1 {token} 1000").count("running") == 256
+  })
+}
+
+// Opens a sender with two streams, whose registrations have the numbers 1 and 2.
+fn open_video_call() -> Text {
+  token = open()
+  expect send("register 1 {token} audio 2 32000 64000 1") == "ok register 1\n"
+  expect send("register 2 {token} camera 1 150000 2500000 1") == "ok register 2\n"
+  token
+}
+
+fn run_short_of_memory() {
+  runtime.simulate_memory_shortage(true)
+  expect send("open 1") == "error open 1 out_of_memory\n"
+}
+
+test "a call that added a stream before memory ran short is told when its path falls" {
+  with_server(() => {
+    token = open_video_call()
+    first_answer = "ok estimate 1 2000000\naudio 64000 running\ncamera 1936000 running\n"
+    expect send("estimate 1 {token} 2000000") == first_answer
+    expect send("register 3 {token} screen 1 300000 4000000 3") == "ok register 3\n"
+    run_short_of_memory()
+    expect send("estimate 1 {token} 2000000") == first_answer
+    expect send("estimate 2 {token} 200000")
+      == "ok estimate 2 200000\naudio 50000 running\ncamera 150000 running\nscreen 0 paused\n"
+  })
+}
+
+test "a first estimate is answered when memory is short" {
+  with_server(() => {
+    token = open_video_call()
+    run_short_of_memory()
+    expect send("estimate 1 {token} 200000")
+      == "ok estimate 1 200000\naudio 50000 running\ncamera 150000 running\n"
+  })
+}
+
+test "a call that swapped one stream for another is answered when memory is short" {
+  with_server(() => {
+    token = open_video_call()
+    expect send("estimate 1 {token} 2000000").starts_with("ok")
+    expect send("remove 3 {token} camera") == "ok remove 3\n"
+    expect send("register 4 {token} screen 1 300000 4000000 3") == "ok register 4\n"
+    run_short_of_memory()
+    expect send("estimate 2 {token} 400000")
+      == "ok estimate 2 400000\naudio 64000 running\nscreen 336000 running\n"
+  })
+}
+
+test "a new stream is refused when memory is short, and the others are still answered for" {
+  with_server(() => {
+    token = open_video_call()
+    run_short_of_memory()
+    expect send("register 3 {token} screen 1 300000 4000000 3")
+      == "error register 3 out_of_memory\n"
+    expect send("estimate 1 {token} 2064000")
+      == "ok estimate 1 2064000\naudio 64000 running\ncamera 2000000 running\n"
+  })
+}
+
+test "streams that are changed or removed when memory is short are divided as they now are" {
+  with_server(() => {
+    token = open_video_call()
+    run_short_of_memory()
+    expect send("register 3 {token} camera 1 150000 500000 1") == "ok register 3\n"
+    expect send("estimate 1 {token} 2064000")
+      == "ok estimate 1 2064000\naudio 64000 running\ncamera 500000 running\n"
+    expect send("remove 4 {token} audio") == "ok remove 4\n"
+    expect send("estimate 2 {token} 200000") == "ok estimate 2 200000\ncamera 200000 running\n"
   })
 }
 

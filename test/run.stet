@@ -99,6 +99,39 @@ fn try_resuming_when_full(socket: net.Socket) {
   }
 }
 
+// Fills the server with senders that have sent no estimate, and then they all send some.
+fn try_first_estimates_when_full(socket: net.Socket) {
+  senders = fill_with_streams(socket)
+  if senders.is_empty() { panic("there was no room for any sender") }
+
+  for number, (estimate, outcome) in [(0, "0 paused"), (10 * max_streams, "10 running")] {
+    for sender in senders {
+      lines = List.filled_by(sender.stream_count, at => "{at.zero_pad(64)} {outcome}\n")
+      answer = "ok estimate {number} {estimate}\n{lines.join("")}"
+      expect_reply(socket, "estimate {number} {sender.token} {estimate}", answer)
+    }
+  }
+}
+
+data Sender { token: Text, stream_count: Size }
+
+// Opens senders and gives each all the streams that it may have, until the first `out_of_memory`.
+fn fill_with_streams(socket: net.Socket) -> List<Sender> {
+  var senders = List<Sender>()
+  while ask_to_grow(socket, "open 0") is some(opened) {
+    token = opened.trim().trim_prefix("ok open 0 ")
+    for at in 0..max_streams {
+      if ask_to_grow(socket, "register {at} {token} {at.zero_pad(64)} 1 1 10 1") is none {
+        return senders + [Sender { token, stream_count: at }]
+      }
+    }
+
+    senders.push(Sender { token, stream_count: max_streams })
+  }
+
+  senders
+}
+
 // Returns its token, or none if the server was out of memory. Each stream needs 1 bit per second.
 fn add_large_sender(socket: net.Socket, first_estimate: Int) -> Text? {
   opened = try ask_to_grow(socket, "open 0")
@@ -164,5 +197,6 @@ fn main() {
 
   with_server(port, memory: "64M", () => try_running_out_of_memory(connect(port)))
   with_server(port, memory: "64M", () => try_resuming_when_full(connect(port)))
+  with_server(port, memory: "64M", () => try_first_estimates_when_full(connect(port)))
   with_server(port, memory: "1G", log: :pipe, () => try_flooding_the_log(connect(port)))
 }
