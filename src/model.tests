@@ -28,7 +28,6 @@ data ModelSender {
   last_change: Numbered? = none,
   last_estimate: Numbered? = none,
   last_answer: Text = "",
-  answered_names: List<Name> = [],
 }
 
 fn Ask.verb(self) -> Str {
@@ -95,7 +94,7 @@ fn ModelSender.reply(edit self, request: Numbered, is_owner: Bool, may_grow: Boo
   last = if request.ask is :estimate(_) { @last_estimate } else { @last_change }
   if last != request {
     if last is some(used) and request.number <= used.number { return "error {subject} stale\n" }
-    if @grows(request.ask) and not may_grow { return "error {subject} out_of_memory\n" }
+    if @is_new_name(request.ask) and not may_grow { return "error {subject} out_of_memory\n" }
     @carry_out(request)
   }
 
@@ -104,12 +103,8 @@ fn ModelSender.reply(edit self, request: Numbered, is_owner: Bool, may_grow: Boo
   "ok {subject} {estimate}\n{@last_answer}"
 }
 
-fn ModelSender.grows(self, ask: Ask) -> Bool {
-  match ask {
-    :register(stream) => @streams.all(other => other.name != stream.name)
-    :estimate(_) => @streams.any(stream => not @answered_names.has(stream.name))
-    :remove(_) | :close => false
-  }
+fn ModelSender.is_new_name(self, ask: Ask) -> Bool {
+  ask is :register(stream) and @streams.all(other => other.name != stream.name)
 }
 
 fn ModelSender.carry_out(edit self, request: Numbered) {
@@ -119,10 +114,7 @@ fn ModelSender.carry_out(edit self, request: Numbered) {
       none => @streams.push(stream)
     }
     :remove(name) => @streams.retain(stream => stream.name != name)
-    :estimate(estimate) => {
-      @last_answer = divided(@streams, estimate)
-      @answered_names = @streams.map(stream => stream.name)
-    }
+    :estimate(estimate) => @last_answer = divided(@streams, estimate)
     :close => {}
   }
 

@@ -57,13 +57,22 @@ spec fn without(streams: [Stream], name: Str) -> [Stream] {
   streams.filter(stream => stream.name != name)
 }
 
+// The change registers a name that the sender doesn't have.
+pub spec fn Sender.is_added_to(self, change: Change) -> Bool {
+  change is :register(stream) and @streams.all(other => other.name != stream.name)
+}
+
+// `answer` divides this estimate among the streams that the sender has now.
+pub spec fn Sender.is_divided_by(self, answer: Division, estimate: Rate) -> Bool {
+  answer.estimate == estimate and is_permutation(answer.streams(), @streams)
+}
+
 // A change that isn't newer than the last is only accepted if it's a copy of it. A newer one is
 // only refused if it would add a stream to a full sender.
 pub spec fn Sender.refusal_of_change(self, number: Size, change: Change) -> Refusal? {
   if @last_change == NumberedChange { number, change } { return none }
   if @last_change is some(last) and number <= last.number { return :stale }
-  is_added = change is :register(stream) and @streams.all(other => other.name != stream.name)
-  if is_added and @streams.size == max_streams { :too_many_streams } else { none }
+  if @is_added_to(change) and @streams.size == max_streams { :too_many_streams } else { none }
 }
 
 pub spec fn Sender.refusal_of_estimate(self, number: Size, estimate: Rate) -> Refusal? {

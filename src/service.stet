@@ -39,6 +39,15 @@ spec fn is_outcome(request: Request, found: Sender, saved: Sender, reply: Reply)
   }
 }
 
+// The request is an `open`, or registers a name that its sender doesn't have.
+spec fn asks_for_more(request: Request) -> Bool {
+  match request.command {
+    some(:open) => true
+    some(:change(_, change)) => last Senders.find returned some(found) and found.is_added_to(change)
+    else => false
+  }
+}
+
 spec fn is_true_reason(refusal: Refusal, request: Request, may_grow: Bool) -> Bool {
   match refusal {
     :bad_request => request.command is none
@@ -46,7 +55,7 @@ spec fn is_true_reason(refusal: Refusal, request: Request, may_grow: Bool) -> Bo
     :stale | :too_many_streams =>
       last Senders.find returned some(found) and refusal_by(found, request) == refusal
     :too_many_senders => Senders.open returned false
-    :out_of_memory => not may_grow
+    :out_of_memory => not may_grow and asks_for_more(request)
   }
 }
 
@@ -93,6 +102,15 @@ pub fn handle(address: Addr, request: Request, may_grow: Bool) -> Reply {
   claim if request.command is none { result == :refused(:bad_request) }
   claim if request.command is some(:open) { result is :opened(_) | :refused(_) }
   claim if request.command is some(:close(_)) { result is :done and Senders.close called }
+
+  // However full the server is, an open sender's new estimate is divided among all of its streams.
+  claim if request.command is some(:estimate(_, estimate)) {
+    Senders.find called
+      and if last Senders.find returned some(found)
+          and (found.last_estimate is not some(last) or request.number > last.number) {
+            result is :divided(division) and found.is_divided_by(division, estimate)
+          }
+  }
 
   // A new division is logged once, as it's answered. A repeat or a refusal isn't.
   claim before division_log.record(key, number, _) {
