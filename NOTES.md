@@ -24,9 +24,6 @@
   second makes most of everyone's requests get lost. And 20,000 `open`s from four addresses, which
   may be forged, shut out new senders for 5 minutes. A limit on pace, and an `open` that has to
   be confirmed, would stop those.
-- **Should every estimate be answered when memory is short?** Here, if memory runs short between a
-  stream's registration and its first estimate, that sender's estimates are refused until there's
-  room or it removes the stream. Registering could set the room aside instead.
 - **Should a refusal be final?** Here a refused request doesn't use up its number, so a copy that
   arrives later may be accepted, and an app may have a stream that it was told it couldn't have.
   Remembering refusals would stop that, but rule 8 would no longer hold.
@@ -43,6 +40,8 @@
 6. A late or repeated datagram never undoes a newer one.
 7. Nobody else can see or change my streams.
 8. A request that's refused changes nothing.
+9. Once the server has accepted my streams, each of my valid, new estimates is divided among them,
+   however full it gets, for as long as my sender is open.
 
 ## Other rules
 - An answer lists the running streams and then the paused ones, each by falling priority and then in
@@ -62,7 +61,7 @@
 - An answer is always one datagram, of up to 23 KB. One that's larger than the path's MTU relies on
   IP fragmentation.
 - Only an accepted request ends a sender's silence. Silent senders are looked for every 10 seconds.
-- When memory is short, only requests that could add to it are refused: an `open`, a new stream, or
-  an estimate for a stream that the sender's last one didn't have. Streams still pause and resume.
+- A name that has been removed is new if it's registered again. So it goes last, and is refused when
+  memory is short.
 - The log names a sender by its address and the first 8 characters of its token. If the log isn't
   read fast enough, lines are dropped and counted, and answers aren't held up.

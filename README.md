@@ -61,7 +61,12 @@ A refusal is `error VERB N REASON`, and changes nothing:
 | `unknown_sender` | The sender was closed or silent for 5 minutes, or the server restarted. Open and register again |
 | `too_many_streams` | A sender can have 256 streams |
 | `too_many_senders` | There can be 20,000 senders, and 5,000 at one IP address |
-| `out_of_memory` | The server has no room to grow. With every limit above reached, it needs about 2 GB |
+| `out_of_memory` | The server has no room for this `open`, or for a stream with a new name |
+
+No other request is refused for lack of memory, so an estimate gets the same answer however full the
+server is. Its memory limit is `STET_MEMORY`, or else the container's or the machine's, and it stops
+growing at 70% of that. With every limit above reached it uses 0.9 GB, or 1.9 GB if every sender has
+also swapped all of its streams since its last estimate. `STET_MEMORY=3G` is enough for that.
 
 ## What's proved
 
@@ -83,15 +88,16 @@ For every request:
 - It's carried out once, for the address that it came from, and its one reply is addressed there.
 - It only reaches the sender that has both its token and its address. Nothing that it learns from
   the table of senders depends on another sender's streams. A token is 16 random bytes.
-- A new estimate is divided among the streams that its sender has, each exactly once, and that
-  division is passed to the log once.
+- An open sender's new estimate is divided among the streams that it has, each exactly once, even if
+  memory is short. That division is passed to the log once.
 - A registration or a removal that's accepted changes just the stream that it names.
 - A change or an estimate whose number isn't above the last of its kind changes no stream. A copy of
-  the last isn't `stale`, and gets the same reply if it's accepted. Any other is refused.
+  the last gets the same reply while its sender is open. Any other is refused.
 - A refusal changes nothing. An accepted change or estimate ends a sender's silence, and a refused
   one doesn't.
-- It's only refused for a reason that's true. For `out_of_memory`, that only means that memory was
-  short. A random token that's already in use would count as `too_many_senders`.
+- It's only refused for a reason that's true. For `out_of_memory`, that means that memory was short,
+  and that it was an `open` or registered a name that its sender didn't have. A random token that's
+  already in use would count as `too_many_senders`.
 - An app that splits an answer into lines and words finds each stream's name, rate and state as they
   were divided, and those rates add up to no more than the estimate.
 
@@ -123,8 +129,9 @@ the other tests cover:
   tie.
 - That a datagram's bytes are passed on from the socket, that a long one is dropped, and the text of
   the reply to `open`.
-- Noticing that memory is short, which requests are then refused, and that the others don't make a
-  sender larger, apart from the one name in its last change.
+- Noticing that memory is short, and that an `open` is then refused. That the requests which are
+  still accepted don't make a sender larger, apart from the one name in its last change, and that a
+  full server still has room to reply.
 - That the sweep for silent senders runs.
 - The text of the log, and that a log which isn't read doesn't hold up answers.
 

@@ -86,6 +86,20 @@ test "a repeated estimate gets the same answer, and a late one gets none" {
   })
 }
 
+test "a repeated estimate lists its streams as they were, even one that has left and come back" {
+  with_server(() => {
+    token = open_call()
+    answer = send("estimate 1 {token} 2064000")
+    expect send("remove 4 {token} camera") == "ok remove 4\n"
+    expect send("register 5 {token} camera 1 0 7 1") == "ok register 5\n"
+    expect send("register 6 {token} camera 1 0 8 1") == "ok register 6\n"
+    expect send("register 7 {token} screen 1 0 9 1") == "ok register 7\n"
+    expect send("estimate 1 {token} 2064000") == answer
+    expect send("estimate 2 {token} 2064000")
+      == "ok estimate 2 2064000\naudio 64000 running\nscreen 9 running\ncamera 8 running\n"
+  })
+}
+
 test "each division and each paused stream is logged once, without the whole token" {
   with_server(() => {
     token = open_call()

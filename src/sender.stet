@@ -5,6 +5,7 @@
 // since they come from different parts of an app.
 import ./division { Division }
 import ./stream { Name, Rate, Stream }
+import ./stream_table { StreamTable }
 
 pub const max_streams = 256
 
@@ -25,15 +26,15 @@ data NumberedChange { number: Size, change: Change }
 
 // A copy of an estimate is answered by dividing it again, among the streams that it first had. The
 // division itself isn't kept, since the memory that it takes changes as streams pause and resume.
-pub data NumberedEstimate { number: Size, estimate: Rate, streams: List<Stream> }
+pub data NumberedEstimate { number: Size, estimate: Rate }
 
 pub type Sender {
-  streams: List<Stream>,  // in the order that they were first registered
+  pub readonly streams: StreamTable,
   last_change: NumberedChange?,
   pub readonly last_estimate: NumberedEstimate?,
 }
-  claim @streams.size <= max_streams
-  claim has_distinct_names(@streams)
+  claim @streams.current().size <= max_streams and @streams.estimated().size <= max_streams
+  claim has_distinct_names(@streams.current())
 
 spec fn has_distinct_names(streams: [Stream]) -> Bool {
   every i in 0..streams.size {
@@ -59,20 +60,27 @@ spec fn without(streams: [Stream], name: Str) -> [Stream] {
 
 // The change registers a name that the sender doesn't have.
 pub spec fn Sender.is_added_to(self, change: Change) -> Bool {
-  change is :register(stream) and @streams.all(other => other.name != stream.name)
+  change is :register(stream) and @streams.current().all(other => other.name != stream.name)
 }
 
 // `answer` divides this estimate among the streams that the sender has now.
 pub spec fn Sender.is_divided_by(self, answer: Division, estimate: Rate) -> Bool {
-  answer.estimate == estimate and is_permutation(answer.streams(), @streams)
+  answer.estimate == estimate and is_permutation(answer.streams(), @streams.current())
 }
 
 // A change that isn't newer than the last is only accepted if it's a copy of it. A newer one is
-// only refused if it would add a stream to a full sender.
-pub spec fn Sender.refusal_of_change(self, number: Size, change: Change) -> Refusal? {
+// only refused if it would add a stream to a full sender, or while memory is short.
+pub spec fn Sender.refusal_of_change(
+  self,
+  number: Size,
+  change: Change,
+  may_grow: Bool,
+) -> Refusal? {
   if @last_change == NumberedChange { number, change } { return none }
   if @last_change is some(last) and number <= last.number { return :stale }
-  if @is_added_to(change) and @streams.size == max_streams { :too_many_streams } else { none }
+  if not @is_added_to(change) { return none }
+  if @streams.current().size == max_streams { return :too_many_streams }
+  if may_grow { none } else { :out_of_memory }
 }
 
 pub spec fn Sender.refusal_of_estimate(self, number: Size, estimate: Rate) -> Refusal? {
@@ -84,7 +92,8 @@ pub spec fn Sender.refusal_of_estimate(self, number: Size, estimate: Rate) -> Re
 // This is what `before` became when it accepted the change.
 pub spec fn Sender.follows_change(self, before: Sender, number: Size, change: Change) -> Bool {
   if before.last_change is some(last) and number <= last.number { return self == before }
-  is_applied(change, before.streams, @streams)
+  is_applied(change, before.streams.current(), @streams.current())
+    and @streams.estimated() == before.streams.estimated()
     and @last_change == NumberedChange { number, change }
     and @last_estimate == before.last_estimate
 }
@@ -102,51 +111,41 @@ pub spec fn Sender.follows_estimate(
   kept.number == number
     and kept.estimate == estimate
     and answer.estimate == estimate
-    and answer == division.divide(kept.streams, estimate)
-    and @streams == before.streams
+    and answer == division.divide(@streams.estimated(), estimate)
+    and @streams.current() == before.streams.current()
     and @last_change == before.last_change
-    and if is_new { kept.streams == before.streams } else { self == before }
+    and if is_new { @streams.estimated() == before.streams.current() } else { self == before }
 }
 
 pub fn Sender.new() -> Sender {
   // It has no streams, and has used no numbers.
-  claim result.streams.is_empty()
+  claim result.streams.current().is_empty()
   claim every number: Size {
-    (every change: Change { result.refusal_of_change(number, change) is none })
-      and (every estimate: Rate { result.refusal_of_estimate(number, estimate) is none })
+    (every change: Change {
+      result.refusal_of_change(number, change, may_grow: true) is none
+    }) and (every estimate: Rate { result.refusal_of_estimate(number, estimate) is none })
   }
 
-  Sender { streams: [], last_change: none, last_estimate: none }
+  Sender { streams: StreamTable.new(), last_change: none, last_estimate: none }
 }
 
-// A sender only takes more memory than it did if one of its two lists has gained a name.
-pub fn Sender.may_be_larger_than(self, before: Sender) -> Bool {
-  has_new_name(@streams, before.streams) or has_new_name(@last_estimated(), before.last_estimated())
-}
-
-fn Sender.last_estimated(self) -> [Stream] {
-  if @last_estimate is some(last) { last.streams } else { [] }
-}
-
-fn has_new_name(streams: [Stream], before: [Stream]) -> Bool {
-  known = Set.of(before.map(stream => stream.name))
-  streams.any(stream => not known.has(stream.name))
-}
-
-pub fn Sender.apply(edit self, number: Size, change: Change) fails Refusal {
+// `may_grow` is false when memory is short.
+pub fn Sender.apply(edit self, number: Size, change: Change, may_grow: Bool) fails Refusal {
   spec is_new = old @last_change is not some(last) or number > last.number
   claim if is_new and succeeds {
-    is_applied(change, old @streams, @streams) and @last_change == NumberedChange { number, change }
+    is_applied(change, (old @streams).current(), @streams.current())
+      and @last_change == NumberedChange { number, change }
   } else {
     self == old self
   }
 
-  claim if is_new and (old @streams.size < max_streams or change is :remove(_)) { succeeds }
+  spec has_room = may_grow and (old @streams).current().size < max_streams
+  claim if is_new and (has_room or not (old self).is_added_to(change)) { succeeds }
   claim if succeeds { @last_change == NumberedChange { number, change } }
-  claim @last_estimate == old @last_estimate
+  claim @last_estimate == old @last_estimate and @streams.estimated() == (old @streams).estimated()
 
   // `service.handle` passes this one on to the reply.
-  claim if (old self).refusal_of_change(number, change) is some(refusal) {
+  claim if (old self).refusal_of_change(number, change, may_grow) is some(refusal) {
     fails reason and reason == refusal
   } else {
     succeeds and @follows_change(old self, number, change)
@@ -158,29 +157,39 @@ pub fn Sender.apply(edit self, number: Size, change: Change) fails Refusal {
   }
 
   match change {
-    :register(stream) => register(edit @streams, stream)
-    :remove(name) => @streams.retain(stream => stream.name != name)
+    :register(stream) => register(edit @streams, stream, may_grow)
+    :remove(name) => @streams.remove(name)
   }
 
   @last_change = NumberedChange { number, change }
 }
 
 // Registering a name again replaces its stream.
-fn register(edit streams: List<Stream>, stream: Stream) fails Refusal {
-  if streams.find_where(other => other.name == stream.name) is some(at) {
-    streams[at] = stream
-  } else {
-    if streams.size >= max_streams { fail :too_many_streams }
-    streams.push(stream)
+fn register(edit streams: StreamTable, stream: Stream, may_grow: Bool) fails Refusal {
+  proof replacing_keeps_others(streams.current(), stream)
+  if streams.replace(stream) { return }
+  if streams.size() >= max_streams { fail :too_many_streams }
+  if not may_grow { fail :out_of_memory }
+  streams.add(stream)
+}
+
+proof fn replacing_keeps_others(streams: [Stream], stream: Stream) {
+  claim if streams.find_where(other => other.name == stream.name) is some(at) {
+    without(streams[..at] + [stream] + streams[at + 1..], stream.name)
+      == without(streams, stream.name)
   }
+
+  at = streams.find_where(other => other.name == stream.name) else return
+  prove streams == streams[..at] + [streams[at]] + streams[at + 1..]
 }
 
 pub fn Sender.divide(edit self, number: Size, estimate: Rate) -> Answer fails Refusal {
   spec is_new = old @last_estimate is not some(last) or number > last.number
   claim if is_new {
     succeeds
-      and is_permutation(result.division.streams(), @streams)
-      and result.division.paused.is_empty() == (@streams.sum(stream => stream.minimum) <= estimate)
+      and is_permutation(result.division.streams(), @streams.current())
+      and result.division.paused.is_empty()
+        == (@streams.current().sum(stream => stream.minimum) <= estimate)
   } else {
     self == old self
   }
@@ -189,10 +198,10 @@ pub fn Sender.divide(edit self, number: Size, estimate: Rate) -> Answer fails Re
     result.division.estimate == estimate
       and @last_estimate is some(kept)
       and kept.number == number
-      and result.division == division.divide(kept.streams, kept.estimate)
+      and result.division == division.divide(@streams.estimated(), kept.estimate)
   }
 
-  claim @streams == old @streams and @last_change == old @last_change
+  claim @streams.current() == (old @streams).current() and @last_change == old @last_change
 
   // `service.handle` passes this one on to the reply.
   claim if (old self).refusal_of_estimate(number, estimate) is some(refusal) {
@@ -205,12 +214,13 @@ pub fn Sender.divide(edit self, number: Size, estimate: Rate) -> Answer fails Re
 
   if @last_estimate is some(last) and number <= last.number {
     if number == last.number and estimate == last.estimate {
-      return Answer { division: division.divide(last.streams, estimate), is_repeat: true }
+      return Answer { division: division.divide(@streams.estimated(), estimate), is_repeat: true }
     }
 
     fail :stale
   }
 
-  @last_estimate = NumberedEstimate { number, estimate, streams: @streams }
-  Answer { division: division.divide(@streams, estimate), is_repeat: false }
+  @last_estimate = NumberedEstimate { number, estimate }
+  @streams.mark_estimated()
+  Answer { division: division.divide(@streams.estimated(), estimate), is_repeat: false }
 }

@@ -22,16 +22,16 @@ spec fn is_named(key: SenderKey, address: Addr, request: Request) -> Bool {
     and key.token == token
 }
 
-spec fn refusal_by(sender: Sender, request: Request) -> Refusal? {
+spec fn refusal_by(sender: Sender, request: Request, may_grow: Bool) -> Refusal? {
   match request.command {
-    some(:change(_, change)) => sender.refusal_of_change(request.number, change)
+    some(:change(_, change)) => sender.refusal_of_change(request.number, change, may_grow)
     some(:estimate(_, estimate)) => sender.refusal_of_estimate(request.number, estimate)
     else => none
   }
 }
 
 spec fn is_outcome(request: Request, found: Sender, saved: Sender, reply: Reply) -> Bool {
-  refusal_by(found, request) is none and match (request.command, reply) {
+  match (request.command, reply) {
     (some(:change(_, change)), :done) => saved.follows_change(found, request.number, change)
     (some(:estimate(_, estimate)), :divided(division)) =>
       saved.follows_estimate(found, request.number, estimate, division)
@@ -53,7 +53,7 @@ spec fn is_true_reason(refusal: Refusal, request: Request, may_grow: Bool) -> Bo
     :bad_request => request.command is none
     :unknown_sender => last Senders.find returned none
     :stale | :too_many_streams =>
-      last Senders.find returned some(found) and refusal_by(found, request) == refusal
+      last Senders.find returned some(found) and refusal_by(found, request, may_grow) == refusal
     :too_many_senders => Senders.open returned false
     :out_of_memory => not may_grow and asks_for_more(request)
   }
@@ -90,6 +90,7 @@ pub fn handle(address: Addr, request: Request, may_grow: Bool) -> Reply {
   claim if result is not :refused(_) and request.command is some(:change(_, _) | :estimate(_, _)) {
     Senders.save.calls.size == 1
       and last Senders.find returned some(found)
+      and refusal_by(found, request, may_grow) is none
       and any Senders.save(_, saved, _) returned _ { is_outcome(request, found, saved, result) }
   }
 
@@ -102,6 +103,11 @@ pub fn handle(address: Addr, request: Request, may_grow: Bool) -> Reply {
   claim if request.command is none { result == :refused(:bad_request) }
   claim if request.command is some(:open) { result is :opened(_) | :refused(_) }
   claim if request.command is some(:close(_)) { result is :done and Senders.close called }
+
+  // Only its sender can refuse a change or an estimate, so a copy of the latest is always accepted.
+  claim if last Senders.find returned some(found) and refusal_by(found, request, may_grow) is none {
+    result is not :refused(_)
+  }
 
   // However full the server is, an open sender's new estimate is divided among all of its streams.
   claim if request.command is some(:estimate(_, estimate)) {
@@ -137,16 +143,13 @@ fn carry_out(address: Addr, request: Request, may_grow: Bool) -> Reply fails Ref
       :opened(key.token)
     }
     :change(token, change) => {
-      with_sender(
-        SenderKey { address, token },
-        may_grow,
-        sender => sender.apply(request.number, change),
-      )
+      key = SenderKey { address, token }
+      with_sender(key, sender => sender.apply(request.number, change, may_grow))
       :done
     }
     :estimate(token, estimate) => {
       key = SenderKey { address, token }
-      answer = with_sender(key, may_grow, sender => sender.divide(request.number, estimate))
+      answer = with_sender(key, sender => sender.divide(request.number, estimate))
       if not answer.is_repeat { division_log.record(key, request.number, answer.division) }
       :divided(answer.division)
     }
@@ -159,16 +162,11 @@ fn carry_out(address: Addr, request: Request, may_grow: Bool) -> Reply fails Ref
 
 // Reads a sender's streams, works on them and saves them as one step, so no other request can come
 // in between. If it fails, nothing is saved.
-fn with_sender<T: Owned>(
-  key: SenderKey,
-  may_grow: Bool,
-  work: pure fn(edit Sender) -> T fails Refusal,
-) -> T fails Refusal {
+fn with_sender<T: Owned>(key: SenderKey, work: pure fn(edit Sender) -> T fails Refusal) -> T
+    fails Refusal {
   atomic Senders {
     var sender = Senders.find(key) else fail :unknown_sender
-    ceiling: Sender? = if may_grow { none } else { sender }
     outcome = work(edit sender)
-    if ceiling is some(found) and sender.may_be_larger_than(found) { fail :out_of_memory }
     Senders.save(key, sender, Clock.monotonic())
     outcome
   }

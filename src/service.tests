@@ -29,7 +29,7 @@ fn open_growing() -> Token {
 
 test "a request that's refused for lack of memory changes nothing, and can be sent again" {
   token = open_growing()
-  request = each("register 3 {token} screen 0 10 20 1", "estimate 2 {token} 100", "open 1")
+  request = each("register 3 {token} screen 0 10 20 1", "open 1")
   before = find(token)
   expect send(request, may_grow: false) == :refused(:out_of_memory)
   expect find(token) == before
@@ -39,21 +39,24 @@ test "a request that's refused for lack of memory changes nothing, and can be se
 
 test "a request that needs no more memory is accepted when it's short" {
   token = open_growing()
+  expect send("register 2 {token} camera 0 10 20 1", may_grow: false) == :done
   expect send("estimate 1 {token} 100", may_grow: false) is :divided(_)
+  expect send("estimate 2 {token} 100", may_grow: false) is :divided(_)
   expect send("register 3 {token} audio 0 5 5 1", may_grow: false) == :done
   expect send("remove 4 {token} camera", may_grow: false) == :done
-  expect send("estimate 2 {token} 100", may_grow: false) is :divided(_)
+  expect send("estimate 3 {token} 100", may_grow: false) is :divided(_)
   expect send("close 1 {token}", may_grow: false) == :done
   expect find(token) is none
 }
 
-test "an estimate for a longer name than the last one's is refused when memory is short" {
+test "an estimate for a longer name than the last one's is answered when memory is short" {
   token = open()
   expect send("register 1 {token} a 0 10 20 1") == :done
   expect send("estimate 1 {token} 100") is :divided(_)
   expect send("remove 2 {token} a") == :done
   expect send("register 3 {token} {"a".repeat(64)} 0 10 20 1") == :done
-  expect send("estimate 2 {token} 100", may_grow: false) == :refused(:out_of_memory)
+  expect send("estimate 2 {token} 100", may_grow: false) is :divided(division)
+    and division.running.map(grant => grant.stream.name) == ["a".repeat(64)]
 }
 
 type NameSize = Int where 1 <= it <= 64
@@ -94,7 +97,6 @@ test "a refused request doesn't end a sender's silence" {
     ("remove 1 {token} audio", Refusal.stale),
     ("estimate 0 {token} 100", Refusal.stale),
     ("estimate 2 {token} lots", Refusal.bad_request),
-    ("estimate 2 {token} 100", Refusal.out_of_memory),
     ("register 3 {token} screen 0 10 20 1", Refusal.out_of_memory),
   )
   _ = tasks.sleep(4m)
@@ -124,7 +126,7 @@ fn estimate_numbered(number: Int) -> Int { number * 37 % 100 * 10 }
 fn is_within_estimate(token: Token) -> Bool {
   sender = find(token) else return false
   last = sender.last_estimate else return true
-  division.divide(last.streams, last.estimate).running.sum(grant => Int(grant.rate))
+  division.divide(sender.streams.estimated(), last.estimate).running.sum(grant => Int(grant.rate))
     <= estimate_numbered(last.number)
 }
 

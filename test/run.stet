@@ -140,7 +140,8 @@ fn add_large_sender(socket: net.Socket, first_estimate: Int) -> Text? {
     _ = try ask_to_grow(socket, "register {number} {token} {number.zero_pad(64)} 0 1 1 1")
   }
 
-  _ = try ask_to_grow(socket, "estimate 1 {token} {first_estimate}")
+  reply = ask(socket, "estimate 1 {token} {first_estimate}")
+  if not reply.starts_with("ok ") { panic("a first estimate was answered with {reply}") }
   token
 }
 
