@@ -65,7 +65,7 @@ A refusal is `error VERB N REASON`, and changes nothing:
 
 No other request is refused for lack of memory, so an estimate gets the same answer however full the
 server is. Its memory limit is `STET_MEMORY`, or else the container's or the machine's, and it stops
-growing at 70% of that. With every limit above reached it uses 0.9 GB, or 1.9 GB if every sender has
+growing 1.3 MB short of 70% of that. With every limit above reached it uses 0.9 GB, or 1.9 GB if every sender has
 also swapped all of its streams since its last estimate. `STET_MEMORY=3G` is enough for that.
 
 ## What's proved

@@ -13,6 +13,7 @@ import ./privacy
 import ./protocol
 import ./registry { Registry, Senders }
 import ./service
+import ./stream
 
 // Requests only come in through `answer`, and nothing else is sent.
 claim never uses service.handle except [answer]
@@ -23,6 +24,9 @@ claim never uses Senders except [service.handle, Senders.close_silent]
 
 // A longer datagram is dropped.
 const max_request_size = 1024
+
+// Each sender remembers its last change, which may name a longer stream even when memory is short.
+const room_for_last_changes = registry.max_senders * stream.max_name_size
 
 data Options is cli.Cli {
   listen: net.Address,  // where senders send their requests
@@ -67,7 +71,8 @@ fn answer(socket: net.Socket, datagram: Datagram) {
   // Only a Unix socket's peers have no endpoint, and they can't be replied to.
   source = datagram.peer.endpoint() else return
   request = protocol.parse(datagram.bytes) else return
-  reply = service.handle(source.address, request, may_grow: config.has_memory_for_growth())
+  may_grow = config.has_memory_for_growth(room_for_last_changes)
+  reply = service.handle(source.address, request, may_grow)
 
   // A reply that can't be sent is like one that's lost on the way: the sender asks again.
   _ = Udp.reply(socket, datagram.peer, protocol.format(request, reply))

@@ -2,7 +2,7 @@
 import addr { Addr }
 import ./sender { Sender }
 
-const max_senders = 20_000
+pub const max_senders = 20_000
 const max_senders_per_address = 5_000
 const max_silence = 5m
 

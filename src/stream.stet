@@ -3,6 +3,7 @@
 pub const max_rate = 1_000_000_000_000
 pub const max_priority = 255
 pub const max_weight = 1000
+pub const max_name_size = 64
 
 // Bits per second.
 pub type Rate = Int where 0 <= it <= max_rate
@@ -13,7 +14,8 @@ pub type Priority = Int where 0 <= it <= max_priority
 pub type Weight = Int where 1 <= it <= max_weight
 
 // A name is one plain word, so it can't be mistaken for anything else in a reply or the log.
-pub type Name = Text where 1 <= it.size <= 64 and it.bytes.all(byte => is_name_byte(byte))
+pub type Name = Text
+  where 1 <= it.size <= max_name_size and it.bytes.all(byte => is_name_byte(byte))
 
 pub data Stream { name: Name, priority: Priority, minimum: Rate, maximum: Rate, weight: Weight }
   where minimum <= maximum

@@ -101,7 +101,22 @@ fn try_resuming_when_full(socket: net.Socket) {
 
 // Fills the server with senders that have sent no estimate, and then they all send some.
 fn try_first_estimates_when_full(socket: net.Socket) {
+  expect_answers(socket, fill_with_streams(socket))
+}
+
+// Fills the server, and then has it take all the memory that it still may: each sender remembers a
+// removal of the longest name, and the log of the estimates piles up.
+fn try_crowding_when_full(socket: net.Socket) {
+  idle = List.filled_by(max_senders_per_address - 500, _ => open(socket))
   senders = fill_with_streams(socket)
+  for token in idle {
+    expect_reply(socket, "remove 0 {token} {"x".repeat(64)}", "ok remove 0\n")
+  }
+
+  expect_answers(socket, senders)
+}
+
+fn expect_answers(socket: net.Socket, senders: [Sender]) {
   if senders.is_empty() { panic("there was no room for any sender") }
 
   for number, (estimate, outcome) in [(0, "0 paused"), (10 * max_streams, "10 running")] {
@@ -199,5 +214,6 @@ fn main() {
   with_server(port, memory: "64M", () => try_running_out_of_memory(connect(port)))
   with_server(port, memory: "64M", () => try_resuming_when_full(connect(port)))
   with_server(port, memory: "64M", () => try_first_estimates_when_full(connect(port)))
+  with_server(port, memory: "16M", log: :pipe, () => try_crowding_when_full(connect(port)))
   with_server(port, memory: "1G", log: :pipe, () => try_flooding_the_log(connect(port)))
 }
