@@ -1,32 +1,7 @@
 # Notes
 
 ## Open questions about the spec
-- **May a small stream run while a more important one is paused?** The spec only speaks of pausing
-  "lower-priority streams", so no: once a stream is paused, so is every stream of a lower priority,
-  even one whose minimum would fit or is 0. Even the whole estimate may then go unused: a screen
-  that needs 300,000 above audio that needs 32,000 leaves both paused at 299,999.
-- **May a rising estimate pause a stream?** Here it may, since the earlier of two streams of one
-  priority has the first right to run. A camera that runs alone at 299,999 is paused at 300,000, if
-  that's the minimum of a screen that was registered before it. Running streams could be favoured
-  instead, but an answer would then depend on the last one.
-- **Is a weighted share counted on top of the minimum?** Here it isn't. Weights set the whole rates,
-  and a minimum only lifts a stream whose share would be smaller. Two streams of equal weight with
-  minimums of 0 and 100 split 1000 as 500 and 500.
-- **Who gets what is left after the minimums?** The highest priority, up to its maximums, and only
-  then the next.
-- **Who is a sender?** The spec has no accounts, so anyone who can reach the port may open a sender,
-  and whoever has its token at the same IP address acts for it.
-- **Should a late `close` be refused?** Here it isn't numbered with the other requests, so it closes
-  the sender even if it arrives after one that was sent later. Rule 6 takes it that an app doesn't
-  use a token once it has sent `close`.
-- **Should one caller be kept from crowding out the rest?** The spec sets no quota, so only the
-  number of senders is limited. A sender of 256 streams that sends some thousands of estimates a
-  second makes most of everyone's requests get lost. And 20,000 `open`s from four addresses, which
-  may be forged, shut out new senders for 5 minutes. A limit on pace, and an `open` that has to
-  be confirmed, would stop those.
-- **Should a refusal be final?** Here a refused request doesn't use up its number, so a copy that
-  arrives later may be accepted, and an app may have a stream that it was told it couldn't have.
-  Remembering refusals would stop that, but rule 8 would no longer hold.
+None.
 
 ## Rules that must always hold
 1. The rates in an answer never add up to more than its estimate.
@@ -44,10 +19,23 @@
    however full it gets, for as long as my sender is open.
 
 ## Other rules
+- Nothing runs below a paused stream, even a stream whose minimum would fit or is 0, and even if the
+  whole estimate then goes unused. An app that wants its audio kept gives it the highest priority.
+- Within a priority, the earlier stream has the first right to run, even if a rising estimate then
+  pauses a later one. Each stream runs if its minimum fits beside those registered before it, so a
+  small late stream may run while a large early one is paused. Weights play no part in that.
+- Weights set whole rates, and a minimum only lifts a stream whose share would be smaller. Two
+  streams of equal weight with minimums of 0 and 100 split 1000 as 500 and 500.
+- What's left after the minimums goes strictly by priority: to the highest, up to its maximums, and
+  only then to the next.
+- There are no accounts. Anyone who can reach the port may open a sender, and whoever has its token
+  at the same IP address acts for it.
+- A `close` is honoured whatever its number, even if it arrives after a request that was sent later.
+  Rule 6 takes it that an app doesn't use a token once it has sent `close`.
+- A refusal isn't remembered and doesn't use up its number, so a later copy may be accepted.
+- There's no limit on pace, and an `open` needn't be confirmed. The service is for a trusted network.
 - An answer lists the running streams and then the paused ones, each by falling priority and then in
   the order that they were first registered. Registering a name again keeps its place.
-- Within a priority, each stream runs if its minimum fits beside those registered before it. So a
-  small late stream may run while a large early one is paused. Weights play no part in that.
 - Within a priority, a bit that doesn't divide evenly goes to the stream that would then have the
   least for its weight, rounded up to a thousandth of a bit. Only a tie goes to the stream that was
   registered first, as it does among equal weights. So weights of 1 and 3 split 5 as 1 and 4, and a

@@ -32,7 +32,8 @@ The two estimates are answered with:
     screen 0 paused
 
 The server logs each division and each paused stream to standard error. It keeps everything in
-memory, and its traffic isn't encrypted, so run it on a network that you trust.
+memory, and its traffic isn't encrypted, so run it on a network that you trust. There's no limit on
+pace either: **one caller who floods it, or opens all of its senders, can crowd out the rest.**
 
 ## The protocol
 
