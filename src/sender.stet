@@ -178,9 +178,6 @@ proof fn replacing_keeps_others(streams: [Stream], stream: Stream) {
     without(streams[..at] + [stream] + streams[at + 1..], stream.name)
       == without(streams, stream.name)
   }
-
-  at = streams.find_where(other => other.name == stream.name) else return
-  prove streams == streams[..at] + [streams[at]] + streams[at + 1..]
 }
 
 pub fn Sender.divide(edit self, number: Size, estimate: Rate) -> Answer fails Refusal {

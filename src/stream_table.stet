@@ -41,8 +41,6 @@ proof fn splits_at(rows: [Row], at: Int) {
     == current_in(rows[..at]) + current_in([rows[at]]) + current_in(rows[at + 1..])
   claim estimated_in(rows)
     == estimated_in(rows[..at]) + estimated_in([rows[at]]) + estimated_in(rows[at + 1..])
-
-  prove rows == rows[..at] + [rows[at]] + rows[at + 1..]
 }
 
 pub fn StreamTable.new() -> StreamTable { StreamTable { rows: [] } }
@@ -72,7 +70,6 @@ fn StreamTable.find(self, name: Str) -> Size? {
 
   at = try @rows.find_where(row => row.is_current(name))
   proof splits_at(@rows, at)
-  prove current_in(@rows[..at]).all(stream => stream.name != name)
   at
 }
 
@@ -98,7 +95,6 @@ pub fn StreamTable.replace(edit self, stream: Stream) -> Bool {
   proof splits_at(@rows, at)
   @rows[at].current = Terms.of(stream)
   proof splits_at(@rows, at)
-  prove @rows[..at] == (old @rows)[..at] and @rows[at + 1..] == (old @rows)[at + 1..]
   true
 }
 
