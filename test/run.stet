@@ -211,9 +211,16 @@ fn main() {
     expect_reply(connect(port), "open 0", "error open 0 too_many_senders\n")
   })
 
-  with_server(port, memory: "64M", () => try_running_out_of_memory(connect(port)))
-  with_server(port, memory: "64M", () => try_resuming_when_full(connect(port)))
-  with_server(port, memory: "64M", () => try_first_estimates_when_full(connect(port)))
-  with_server(port, memory: "16M", log: :pipe, () => try_crowding_when_full(connect(port)))
-  with_server(port, memory: "1G", log: :pipe, () => try_flooding_the_log(connect(port)))
+  // Each of these has a server of its own, so they run side by side.
+  tasks.each_index(5, at => {
+    own_port = net.Port.of(port.number() + at) else panic("the next few ports are free too")
+    socket = connect(own_port)
+    match at {
+      0 => with_server(own_port, memory: "64M", () => try_running_out_of_memory(socket))
+      1 => with_server(own_port, memory: "64M", () => try_resuming_when_full(socket))
+      2 => with_server(own_port, memory: "64M", () => try_first_estimates_when_full(socket))
+      3 => with_server(own_port, memory: "16M", log: :pipe, () => try_crowding_when_full(socket))
+      else => with_server(own_port, memory: "1G", log: :pipe, () => try_flooding_the_log(socket))
+    }
+  })
 }
