@@ -6,10 +6,11 @@ None.
 ## Rules that must always hold
 1. The rates in an answer never add up to more than its estimate.
 2. No stream gets more than its maximum, and none runs below its minimum.
-3. If my estimate covers every minimum, nothing is paused. If it doesn't, the answer names each
-   paused stream, and no stream runs while one of a higher priority is paused.
+3. If my estimate covers every minimum, nothing is paused but a held stream and those below it.
+   That's the one exception to this promise, here and in SPEC.md. The answer names each paused
+   stream, and no stream runs while one of a higher priority is paused.
 4. Capacity that a running stream could use isn't left over. It goes to higher priorities first, and
-   by weight within a priority.
+   by weight within a priority. A stream can't use it if its next layer doesn't fit or is held.
 5. An answer lists each of my streams exactly once. A registration or removal is wholly in a
    division or wholly out of it.
 6. A late or repeated datagram never undoes a newer one.
@@ -17,6 +18,10 @@ None.
 8. A request that's refused changes nothing.
 9. Once the server has accepted my streams, each of my valid, new estimates is divided among them,
    however full it gets, for as long as my sender is open.
+10. A layered stream is always paused or at exactly one of its layers.
+11. A stream with a hold of `H` only rises after `H` answers in a row have held it, and is never held
+    more than `H` times in a row unless I lower its hold.
+12. A sender that never uses `layers=` or `hold=` gets exactly the answers that it got before them.
 
 ## Other rules
 - Nothing runs below a paused stream, even a stream whose minimum would fit or is 0, and even if the
@@ -27,7 +32,7 @@ None.
 - Weights set whole rates, and a minimum only lifts a stream whose share would be smaller. Two
   streams of equal weight with minimums of 0 and 100 split 1000 as 500 and 500.
 - What's left after the minimums goes strictly by priority: to the highest, up to its maximums, and
-  only then to the next.
+  only then to the next. What a priority's layers can't use goes to the next too.
 - There are no accounts. Anyone who can reach the port may open a sender, and whoever has its token
   at the same IP address acts for it.
 - A `close` is honoured whatever its number, even if it arrives after a request that was sent later.
@@ -40,8 +45,18 @@ None.
   least for its weight, rounded up to a thousandth of a bit. Only a tie goes to the stream that was
   registered first, as it does among equal weights. So weights of 1 and 3 split 5 as 1 and 4, and a
   heavy stream can get a spare bit from each light one, which is about 200 bits a second at most.
+- A step to a layer is compared and tied as a spare bit is, by the rate that it leads to. If it doesn't
+  fit in what's left at its turn, that stream stays where it is and the others go on.
 - A stream with a minimum of 0 can be `running` at a rate of 0.
-- Each estimate is divided afresh, so a paused stream resumes as soon as one has room for it.
+- Each estimate is divided afresh, so a paused stream with no hold resumes as soon as one has room
+  for it.
+- A rise is only held if it fits at its turn, and any answer that doesn't hold a stream ends its run.
+  So a stream that's paused below a held one only begins its own wait once that one has resumed.
+- A stream that's held paused takes no room, so a later one of its priority may run in its place.
+- A minimum isn't a step. So a running stream that's registered again with a higher one gets it
+  without waiting, and only the layers above that are held.
+- Registering a name again keeps its last rate and its run of held answers, even if it gains or loses
+  its layers or its hold. Removing it forgets them.
 - A repeated estimate gets its first answer even if the streams have changed since, and isn't logged
   again. A repeated `open` opens a second sender.
 - A datagram gets no reply if it's over 1,024 bytes, or doesn't begin with a verb and a number from
@@ -50,6 +65,10 @@ None.
   IP fragmentation.
 - Only an accepted request ends a sender's silence. Silent senders are looked for every 10 seconds.
 - A name that has been removed is new if it's registered again. So it goes last, and is refused when
-  memory is short.
+  memory is short. So is a registration that gives a stream more layers than it has, where a plain
+  stream has none.
 - The log names a sender by its address and the first 8 characters of its token. If the log isn't
   read fast enough, lines are dropped and counted, and answers aren't held up.
+- The log gives each paused stream one of three reasons: it's `held paused`, it's `paused below a held
+  stream`, or else it's `paused for lack of capacity`. A stream that's held at a layer has no line of
+  its own.
