@@ -1,4 +1,5 @@
 // Divides one estimate: it decides which streams run, and then shares the estimate among them.
+import ./answer { Answer, Line, Outcome }
 import ./sharing { Grant }
 import ./stream { Rate, Stream }
 
@@ -21,6 +22,18 @@ pub fn Division.allocated(self) -> Rate {
 }
 
 pub spec fn Division.streams(self) -> [Stream] { @running.map(grant => grant.stream) + @paused }
+
+// The running streams come first.
+pub fn Division.answer(self) -> Answer {
+  running = @running.map(grant => Line {
+    name: grant.stream.name,
+    outcome: Outcome { rate: grant.rate, is_paused: false },
+  })
+
+  paused =
+    @paused.map(stream => Line { name: stream.name, outcome: Outcome { rate: 0, is_paused: true } })
+  Answer.new(@estimate, running + paused)
+}
 
 spec fn minimums(streams: [Stream]) -> Int { streams.sum(stream => stream.minimum) }
 

@@ -100,6 +100,20 @@ test "a repeated estimate lists its streams as they were, even one that has left
   })
 }
 
+test "a repeated estimate lists its streams in their first order, whatever their priorities become" {
+  with_server(() => {
+    token = open()
+    for number, stream in ["low 0 10 20 1", "large 1 900 900 1", "small 1 10 20 1", "top 2 5 5 1"] {
+      expect send("register {number} {token} {stream}") == "ok register {number}\n"
+    }
+
+    answer = "ok estimate 1 100\ntop 5 running\nsmall 20 running\nlarge 0 paused\nlow 0 paused\n"
+    expect send("estimate 1 {token} 100") == answer
+    expect send("register 4 {token} low 9 10 20 1") == "ok register 4\n"
+    expect send("estimate 1 {token} 100") == answer
+  })
+}
+
 test "each division and each paused stream is logged once, without the whole token" {
   with_server(() => {
     token = open_call()

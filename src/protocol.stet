@@ -1,8 +1,7 @@
 // The text of requests and replies. README.md describes it.
-import ./division { Division }
+import ./answer { Answer, Line, Outcome, total_of }
 import ./registry { Token }
 import ./sender { Change, Refusal }
-import ./sharing { Grant }
 import ./stream { Name, Priority, Rate, Stream, Weight }
 
 pub type Verb = open | register | remove | estimate | close
@@ -12,7 +11,7 @@ pub type Command = open | change(Token, Change) | estimate(Token, Rate) | close(
 // `command` is none if the words after the number aren't what the verb needs.
 pub data Request { verb: Verb, number: Size, command: Command? }
 
-pub type Reply = opened(Token) | done | divided(Division) | refused(Refusal)
+pub type Reply = opened(Token) | done | divided(Answer) | refused(Refusal)
 
 // The word is all digits, and they stand for this number.
 spec fn spells(word: [u8], number: Int) -> Bool {
@@ -119,19 +118,17 @@ spec fn rows_of(request: Request, reply: Reply) -> [[[u8]]] {
   match reply {
     :opened(token) => [["ok"] + subject + [token]]
     :done => [["ok"] + subject]
-    :divided(division) => [["ok"] + subject + [signed_decimal(division.estimate)]]
-      + running_rows(division.running)
-      + paused_rows(division.paused)
+    :divided(answer) =>
+      [["ok"] + subject + [signed_decimal(answer.estimate)]] + stream_rows(answer.lines)
     :refused(refusal) => [["error"] + subject + [refusal.name]]
   }
 }
 
-spec fn running_rows(grants: [Grant]) -> [[[u8]]] {
-  grants.map(grant => [grant.stream.name, signed_decimal(grant.rate), "running"])
-}
+spec fn stream_rows(lines: [Line]) -> [[[u8]]] { lines.map(line => stream_row(line)) }
 
-spec fn paused_rows(streams: [Stream]) -> [[[u8]]] {
-  streams.map(stream => [stream.name, "0", "paused"])
+spec fn stream_row(line: Line) -> [[u8]] {
+  state = if line.outcome.is_paused { "paused" } else { "running" }
+  [line.name, signed_decimal(line.outcome.rate), state]
 }
 
 pub fn format(request: Request, reply: Reply) -> Text {
@@ -143,43 +140,31 @@ pub fn format(request: Request, reply: Reply) -> Text {
   match reply {
     :opened(token) => "ok {subject} {token}\n"
     :done => "ok {subject}\n"
-    :divided(division) => "ok {subject} {division.estimate}\n" + format_streams(division)
+    :divided(answer) => "ok {subject} {answer.estimate}\n" + format_streams(answer.lines)
     :refused(refusal) => "error {subject} {refusal.name}\n"
   }
 }
 
-fn format_streams(division: Division) -> Text {
-  claim reads_as(result, running_rows(division.running) + paused_rows(division.paused))
+fn format_streams(lines: [Line]) -> Text {
+  claim reads_as(result, stream_rows(lines))
 
-  var lines = ""
-  for at, grant in division.running {
+  var text = ""
+  for at, line in lines {
     // The text so far has a row for each stream that's done.
-    invariant reads_as(lines, running_rows(division.running[..at]))
+    invariant reads_as(text, stream_rows(lines[..at]))
 
+    state = if line.outcome.is_paused { "paused" } else { "running" }
     proof adds_a_row(
-      lines,
-      running_rows(division.running[..at]),
-      grant.stream.name,
-      signed_decimal(grant.rate),
-      "running",
+      text,
+      stream_rows(lines[..at]),
+      line.name,
+      signed_decimal(line.outcome.rate),
+      state,
     )
-    lines.add("{grant.stream.name} {grant.rate} running\n")
+    text.add("{line.name} {line.outcome.rate} {state}\n")
   }
 
-  for at, stream in division.paused {
-    invariant reads_as(lines, running_rows(division.running) + paused_rows(division.paused[..at]))
-
-    proof adds_a_row(
-      lines,
-      running_rows(division.running) + paused_rows(division.paused[..at]),
-      stream.name,
-      "0",
-      "paused",
-    )
-    lines.add("{stream.name} 0 paused\n")
-  }
-
-  lines
+  text
 }
 
 // The number in a row's second word.
@@ -188,21 +173,18 @@ spec fn rate_in(row: [[u8]]) -> Int {
 }
 
 // The rates that an app reads below an answer's first line never add up to more than the estimate.
-pub proof fn written_rates_fit(request: Request, division: Division) {
-  claim rows_in(format(request, :divided(division)))[1..].sum(row => rate_in(row))
-    <= division.estimate
+pub proof fn written_rates_fit(request: Request, answer: Answer) {
+  claim rows_in(format(request, :divided(answer)))[1..].sum(row => rate_in(row)) <= answer.estimate
 
-  running = running_rows(division.running)
-  paused = paused_rows(division.paused)
-  prove rows_in(format(request, :divided(division)))[1..] == running + paused + [[""]]
-  running_rates_read_back(division.running)
-  prove paused.sum(row => rate_in(row)) == 0
+  prove rows_in(format(request, :divided(answer)))[1..] == stream_rows(answer.lines) + [[""]]
+
+  rates_read_back(answer.lines)
 }
 
-proof fn running_rates_read_back(grants: [Grant]) {
-  claim running_rows(grants).sum(row => rate_in(row)) == grants.sum(grant => grant.rate)
+proof fn rates_read_back(lines: [Line]) {
+  claim stream_rows(lines).sum(row => rate_in(row)) == total_of(lines)
 
-  if grants.last() is some(last) { running_rates_read_back(grants[..grants.size - 1]) }
+  if lines.last() is some(last) { rates_read_back(lines[..lines.size - 1]) }
 }
 
 proof fn adds_a_row(text: [u8], rows: [[[u8]]], name: [u8], rate: [u8], state: [u8]) {

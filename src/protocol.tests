@@ -1,3 +1,5 @@
+import ./division
+
 const any_token: Token = "0123456789abcdef0123456789abcdef"
 
 fn command_in(text: Str) -> Command? { parse(text)?.command }
@@ -28,7 +30,7 @@ test "words may be set apart by any whitespace, and numbers may have leading zer
 test "an app reads each stream's rate in an answer" (streams: List<Stream>, estimate: Rate) {
   divided = division.divide(streams, estimate)
   request = Request { verb: :estimate, number: 3, command: :estimate(any_token, estimate) }
-  answer = format(request, :divided(divided))
+  answer = format(request, :divided(divided.answer()))
   lines = answer.lines()
   expect lines[0] == "ok estimate 3 {estimate}" and lines.size == 1 + streams.size
 

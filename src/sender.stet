@@ -3,6 +3,7 @@
 // Datagrams can be repeated and reordered, so each request has a number, and one that isn't newer
 // than the last is refused unless it's a copy of it. Changes and estimates are numbered separately,
 // since they come from different parts of an app.
+import ./answer { Answer, total_of }
 import ./division { Division }
 import ./stream { Name, Rate, Stream }
 import ./stream_table { StreamTable }
@@ -19,13 +20,11 @@ pub type Refusal =
   | too_many_streams
   | out_of_memory
 
-// `is_repeat` means that the division was already made for an earlier copy of the request.
-pub data Answer { division: Division, is_repeat: Bool }
+// `division` is none if the answer was already given to an earlier copy of the request.
+pub data Response { answer: Answer, division: Division? }
 
 data NumberedChange { number: Size, change: Change }
 
-// A copy of an estimate is answered by dividing it again, among the streams that it first had. The
-// division itself isn't kept, since the memory that it takes changes as streams pause and resume.
 pub data NumberedEstimate { number: Size, estimate: Rate }
 
 pub type Sender {
@@ -33,7 +32,8 @@ pub type Sender {
   last_change: NumberedChange?,
   pub readonly last_estimate: NumberedEstimate?,
 }
-  claim @streams.current().size <= max_streams and @streams.estimated().size <= max_streams
+  claim @streams.current().size <= max_streams and @streams.answered().size <= max_streams
+  claim if @last_estimate is some(last) { total_of(@streams.answered()) <= last.estimate }
   claim has_distinct_names(@streams.current())
 
 spec fn has_distinct_names(streams: [Stream]) -> Bool {
@@ -64,8 +64,8 @@ pub spec fn Sender.is_added_to(self, change: Change) -> Bool {
 }
 
 // `answer` divides this estimate among the streams that the sender has now.
-pub spec fn Sender.is_divided_by(self, answer: Division, estimate: Rate) -> Bool {
-  answer.estimate == estimate and is_permutation(answer.streams(), @streams.current())
+pub spec fn Sender.is_divided_by(self, answer: Answer, estimate: Rate) -> Bool {
+  answer == division.divide(@streams.current(), estimate).answer()
 }
 
 // A change that isn't newer than the last is only accepted if it's a copy of it. A newer one is
@@ -93,7 +93,7 @@ pub spec fn Sender.refusal_of_estimate(self, number: Size, estimate: Rate) -> Re
 pub spec fn Sender.follows_change(self, before: Sender, number: Size, change: Change) -> Bool {
   if before.last_change is some(last) and number <= last.number { return self == before }
   is_applied(change, before.streams.current(), @streams.current())
-    and @streams.estimated() == before.streams.estimated()
+    and @streams.answered() == before.streams.answered()
     and @last_change == NumberedChange { number, change }
     and @last_estimate == before.last_estimate
 }
@@ -104,17 +104,17 @@ pub spec fn Sender.follows_estimate(
   before: Sender,
   number: Size,
   estimate: Rate,
-  answer: Division,
+  answer: Answer,
 ) -> Bool {
   is_new = before.last_estimate is not some(last) or number > last.number
   kept = @last_estimate else return false
   kept.number == number
     and kept.estimate == estimate
     and answer.estimate == estimate
-    and answer == division.divide(@streams.estimated(), estimate)
+    and answer.lines == @streams.answered()
     and @streams.current() == before.streams.current()
     and @last_change == before.last_change
-    and if is_new { @streams.estimated() == before.streams.current() } else { self == before }
+    and if is_new { before.is_divided_by(answer, estimate) } else { self == before }
 }
 
 pub fn Sender.new() -> Sender {
@@ -142,7 +142,7 @@ pub fn Sender.apply(edit self, number: Size, change: Change, may_grow: Bool) fai
   spec has_room = may_grow and (old @streams).current().size < max_streams
   claim if is_new and (has_room or not (old self).is_added_to(change)) { succeeds }
   claim if succeeds { @last_change == NumberedChange { number, change } }
-  claim @last_estimate == old @last_estimate and @streams.estimated() == (old @streams).estimated()
+  claim @last_estimate == old @last_estimate and @streams.answered() == (old @streams).answered()
 
   // `service.handle` passes this one on to the reply.
   claim if (old self).refusal_of_change(number, change, may_grow) is some(refusal) {
@@ -180,22 +180,23 @@ proof fn replacing_keeps_others(streams: [Stream], stream: Stream) {
   }
 }
 
-pub fn Sender.divide(edit self, number: Size, estimate: Rate) -> Answer fails Refusal {
+pub fn Sender.divide(edit self, number: Size, estimate: Rate) -> Response fails Refusal {
   spec is_new = old @last_estimate is not some(last) or number > last.number
   claim if is_new {
     succeeds
-      and is_permutation(result.division.streams(), @streams.current())
-      and result.division.paused.is_empty()
-        == (@streams.current().sum(stream => stream.minimum) <= estimate)
+      and result.division is some(made)
+      and result.answer == made.answer()
+      and is_permutation(made.streams(), @streams.current())
+      and made.paused.is_empty() == (@streams.current().sum(stream => stream.minimum) <= estimate)
   } else {
     self == old self
   }
 
   claim if succeeds {
-    result.division.estimate == estimate
+    result.answer.estimate == estimate
       and @last_estimate is some(kept)
       and kept.number == number
-      and result.division == division.divide(@streams.estimated(), kept.estimate)
+      and result.answer.lines == @streams.answered()
   }
 
   claim @streams.current() == (old @streams).current() and @last_change == old @last_change
@@ -205,19 +206,21 @@ pub fn Sender.divide(edit self, number: Size, estimate: Rate) -> Answer fails Re
     fails reason and reason == refusal
   } else {
     succeeds
-      and @follows_estimate(old self, number, estimate, result.division)
-      and result.is_repeat == not is_new
+      and @follows_estimate(old self, number, estimate, result.answer)
+      and (result.division is not none) == is_new
   }
 
   if @last_estimate is some(last) and number <= last.number {
     if number == last.number and estimate == last.estimate {
-      return Answer { division: division.divide(@streams.estimated(), estimate), is_repeat: true }
+      return Response { answer: Answer.new(estimate, @streams.answered()), division: none }
     }
 
     fail :stale
   }
 
+  made = division.divide(@streams.current(), estimate)
+  answer = made.answer()
   @last_estimate = NumberedEstimate { number, estimate }
-  @streams.mark_estimated()
-  Answer { division: division.divide(@streams.estimated(), estimate), is_repeat: false }
+  @streams.record(answer.lines)
+  Response { answer, division: made }
 }

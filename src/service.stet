@@ -33,8 +33,8 @@ spec fn refusal_by(sender: Sender, request: Request, may_grow: Bool) -> Refusal?
 spec fn is_outcome(request: Request, found: Sender, saved: Sender, reply: Reply) -> Bool {
   match (request.command, reply) {
     (some(:change(_, change)), :done) => saved.follows_change(found, request.number, change)
-    (some(:estimate(_, estimate)), :divided(division)) =>
-      saved.follows_estimate(found, request.number, estimate, division)
+    (some(:estimate(_, estimate)), :divided(answer)) =>
+      saved.follows_estimate(found, request.number, estimate, answer)
     else => false
   }
 }
@@ -114,7 +114,7 @@ pub fn handle(address: Addr, request: Request, may_grow: Bool) -> Reply {
     Senders.find called
       and if last Senders.find returned some(found)
           and (found.last_estimate is not some(last) or request.number > last.number) {
-            result is :divided(division) and found.is_divided_by(division, estimate)
+            result is :divided(answer) and found.is_divided_by(answer, estimate)
           }
   }
 
@@ -123,7 +123,7 @@ pub fn handle(address: Addr, request: Request, may_grow: Bool) -> Reply {
     is_named(key, address, request) and number == request.number
   }
 
-  claim every division_log.record(_, _, logged) returned _ { result == :divided(logged) }
+  claim every division_log.record(_, _, logged) returned _ { result == :divided(logged.answer()) }
   claim division_log.record.calls.size == Int(
     result is :divided(_)
       and last Senders.find returned some(found)
@@ -149,9 +149,9 @@ fn carry_out(address: Addr, request: Request, may_grow: Bool) -> Reply fails Ref
     }
     :estimate(token, estimate) => {
       key = SenderKey { address, token }
-      answer = with_sender(key, sender => sender.divide(request.number, estimate))
-      if not answer.is_repeat { division_log.record(key, request.number, answer.division) }
-      :divided(answer.division)
+      response = with_sender(key, sender => sender.divide(request.number, estimate))
+      if response.division is some(division) { division_log.record(key, request.number, division) }
+      :divided(response.answer)
     }
     :close(token) => {
       Senders.close(SenderKey { address, token })

@@ -1,6 +1,5 @@
 import bytes
 import sim { Sim }
-import ./division
 import ./registry { Registry, Token }
 
 with Senders = Registry.new()
@@ -55,8 +54,8 @@ test "an estimate for a longer name than the last one's is answered when memory 
   expect send("estimate 1 {token} 100") is :divided(_)
   expect send("remove 2 {token} a") == :done
   expect send("register 3 {token} {"a".repeat(64)} 0 10 20 1") == :done
-  expect send("estimate 2 {token} 100", may_grow: false) is :divided(division)
-    and division.running.map(grant => grant.stream.name) == ["a".repeat(64)]
+  expect send("estimate 2 {token} 100", may_grow: false) is :divided(answer)
+    and answer.lines.map(line => (line.name, line.outcome.rate)) == [("a".repeat(64), 20)]
 }
 
 type NameSize = Int where 1 <= it <= 64
@@ -126,8 +125,7 @@ fn estimate_numbered(number: Int) -> Int { number * 37 % 100 * 10 }
 fn is_within_estimate(token: Token) -> Bool {
   sender = find(token) else return false
   last = sender.last_estimate else return true
-  division.divide(sender.streams.estimated(), last.estimate).running.sum(grant => Int(grant.rate))
-    <= estimate_numbered(last.number)
+  sender.streams.answered().sum(line => Int(line.outcome.rate)) <= estimate_numbered(last.number)
 }
 
 fn pause() { _ = tasks.sleep(Duration.from_ms(Sim.below(3))) }
@@ -155,7 +153,7 @@ fn keep_estimating(token: Token) {
     number = turn + Sim.below(3)
     estimate = estimate_numbered(number)
     match send("estimate {number} {token} {estimate}") {
-      :divided(division) => expect division.running.sum(grant => Int(grant.rate)) <= estimate
+      :divided(answer) => expect answer.lines.sum(line => Int(line.outcome.rate)) <= estimate
       reply => expect reply == :refused(:stale)
     }
   }

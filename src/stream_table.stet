@@ -1,21 +1,27 @@
-// A sender's streams as they are now, and as they were at its last estimate.
+// A sender's streams as they are now, and what its last answer gave them.
 //
 // A stream's row has room for both from the moment that it's registered. So only a new name takes
 // more memory, and an estimate never does.
+import ./answer { Line, Outcome }
 import ./stream { Name, Priority, Rate, Stream, Weight }
 
 // A stream without its name, which always takes the same amount of memory.
 data Terms { priority: Priority, minimum: Rate, maximum: Rate, weight: Weight }
   where minimum <= maximum
 
-// `current` is none once the stream has been removed, and `estimated` is none if the last estimate
+// `place` is the position of the stream's line in the answer.
+data Answered { place: Size, outcome: Outcome }
+
+data PlacedLine { place: Size, line: Line }
+
+// `current` is none once the stream has been removed, and `answered` is none if the last answer
 // didn't have it.
-data Row { name: Name, current: Terms?, estimated: Terms? }
+data Row { name: Name, current: Terms?, answered: Answered? }
 
 // The rows are in the order that they were added.
 pub type StreamTable { rows: List<Row> }
   // No row outlasts its use.
-  claim every row in @rows { row.current is not none or row.estimated is not none }
+  claim every row in @rows { row.current is not none or row.answered is not none }
 
 fn Terms.of(stream: Stream) -> Terms {
   Stream { priority, minimum, maximum, weight, .. } = stream
@@ -27,20 +33,28 @@ fn named(name: Name, terms: Terms?) -> Stream? {
   Stream { name, priority, minimum, maximum, weight }
 }
 
+fn Row.placed_line(self) -> PlacedLine? {
+  Answered { place, outcome } = try @answered
+  PlacedLine { place, line: Line { name: @name, outcome } }
+}
+
+fn in_order(take placed: List<PlacedLine>) -> List<Line> {
+  placed.sort_by(each => each.place)
+  placed.map(each => each.line)
+}
+
 fn Row.is_current(self, name: Str) -> Bool { @current is not none and @name == name }
 
 spec fn current_in(rows: [Row]) -> [Stream] { rows.filter_map(row => named(row.name, row.current)) }
 
-spec fn estimated_in(rows: [Row]) -> [Stream] {
-  rows.filter_map(row => named(row.name, row.estimated))
-}
+spec fn answered_in(rows: [Row]) -> [PlacedLine] { rows.filter_map(row => row.placed_line()) }
 
 proof fn splits_at(rows: [Row], at: Int) {
   require 0 <= at < rows.size
   claim current_in(rows)
     == current_in(rows[..at]) + current_in([rows[at]]) + current_in(rows[at + 1..])
-  claim estimated_in(rows)
-    == estimated_in(rows[..at]) + estimated_in([rows[at]]) + estimated_in(rows[at + 1..])
+  claim answered_in(rows)
+    == answered_in(rows[..at]) + answered_in([rows[at]]) + answered_in(rows[at + 1..])
 }
 
 pub fn StreamTable.new() -> StreamTable { StreamTable { rows: [] } }
@@ -49,8 +63,9 @@ pub fn StreamTable.current(self) -> List<Stream> {
   @rows.filter_map(row => named(row.name, row.current))
 }
 
-pub fn StreamTable.estimated(self) -> List<Stream> {
-  @rows.filter_map(row => named(row.name, row.estimated))
+// The lines of the last answer.
+pub fn StreamTable.answered(self) -> List<Line> {
+  in_order(@rows.filter_map(row => row.placed_line()))
 }
 
 pub fn StreamTable.size(self) -> Size {
@@ -75,9 +90,9 @@ fn StreamTable.find(self, name: Str) -> Size? {
 
 pub fn StreamTable.add(edit self, stream: Stream) {
   claim @current() == (old self).current() + [stream]
-  claim @estimated() == (old self).estimated()
+  claim @answered() == (old self).answered()
 
-  @rows.push(Row { name: stream.name, current: Terms.of(stream), estimated: none })
+  @rows.push(Row { name: stream.name, current: Terms.of(stream), answered: none })
 }
 
 // Returns false if no stream has that name.
@@ -89,7 +104,7 @@ pub fn StreamTable.replace(edit self, stream: Stream) -> Bool {
     not result and self == old self
   }
 
-  claim @estimated() == (old self).estimated()
+  claim @answered() == (old self).answered()
 
   at = @find(stream.name) else return false
   proof splits_at(@rows, at)
@@ -98,7 +113,7 @@ pub fn StreamTable.replace(edit self, stream: Stream) -> Bool {
   true
 }
 
-// A stream that the last estimate had keeps its row until the next one.
+// A stream that the last answer had keeps its row until the next one.
 pub fn StreamTable.remove(edit self, name: Str) {
   spec before = (old self).current()
   claim if before.find_where(other => other.name == name) is some(at) {
@@ -107,11 +122,11 @@ pub fn StreamTable.remove(edit self, name: Str) {
     self == old self
   }
 
-  claim @estimated() == (old self).estimated()
+  claim @answered() == (old self).answered()
 
   at = @find(name) else return
   proof splits_at(@rows, at)
-  if @rows[at].estimated is none {
+  if @rows[at].answered is none {
     _ = @rows.remove(at)
     prove @rows == (old @rows)[..at] + (old @rows)[at + 1..]
   } else {
@@ -121,9 +136,18 @@ pub fn StreamTable.remove(edit self, name: Str) {
   }
 }
 
-pub fn StreamTable.mark_estimated(edit self) {
-  claim @current() == (old self).current() and @estimated() == @current()
+// The answer has a line for each current stream.
+pub fn StreamTable.record(edit self, lines: [Line]) {
+  proved require is_permutation(lines.map(line => line.name), @current().map(stream => stream.name))
+  proved require @current().all_distinct(stream => stream.name)
+  claim @current() == (old self).current() and @answered() == lines
+
+  var places = Map<Str, Size>()
+  for place, line in lines { places[line.name] = place }
 
   @rows.retain(row => row.current is not none)
-  for edit row in @rows { row.estimated = row.current }
+  for edit row in @rows {
+    place = places.get(row.name) else panic("each stream has a line")
+    row.answered = Answered { place, outcome: lines[place].outcome }
+  }
 }
