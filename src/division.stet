@@ -1,19 +1,19 @@
 // Divides one estimate: it decides which streams run, and then shares the estimate among them.
 import ./answer { Answer, Line, Outcome }
-import ./sharing { Grant }
+import ./layering { Allocation }
 import ./stream { Rate, Stream }
 
 // Both lists have the highest priority first.
 pub type Division {
   pub readonly estimate: Rate,
-  pub readonly running: List<Grant>,
+  pub readonly running: List<Allocation>,
   pub readonly paused: List<Stream>,
 }
   claim @running.sum(grant => grant.rate) <= @estimate
   claim every grant in @running { grant.stream.minimum <= grant.rate <= grant.stream.maximum }
-  claim sharing.leaves_nothing_usable(@running, @estimate)
-  claim sharing.is_fair(@running)
-  claim sharing.is_rounded_in_order(@running)
+  claim every grant in @running { layering.is_on_a_layer(grant) }
+  claim layering.leaves_nothing_usable(@running, @estimate)
+  claim layering.is_fair(@running, @estimate)
   claim pauses_by_priority(@running.map(grant => grant.stream), @paused, @estimate)
 
 pub fn Division.allocated(self) -> Rate {
@@ -54,7 +54,7 @@ pub fn divide(streams: [Stream], estimate: Rate) -> Division {
   claim result.paused.is_empty() == (minimums(streams) <= estimate)
 
   (admitted, paused) = admit(streams.sorted_by(stream => -stream.priority), estimate)
-  Division { estimate, running: sharing.share(admitted, estimate), paused }
+  Division { estimate, running: layering.allocate(admitted, estimate), paused }
 }
 
 // Returns the streams that run and those that are paused.

@@ -5,9 +5,10 @@ const any_token: Token = "0123456789abcdef0123456789abcdef"
 fn command_in(text: Str) -> Command? { parse(text)?.command }
 
 test "a registration is read as it was written" (number: Size, stream: Stream) {
-  Stream { name, priority, minimum, maximum, weight } = stream
+  Stream { name, priority, minimum, maximum, weight, .. } = stream
+  plain = Stream { name, priority, minimum, maximum, weight }
   expect parse("register {number} {any_token} {name} {priority} {minimum} {maximum} {weight}")
-    == Request { verb: :register, number, command: :change(any_token, :register(stream)) }
+    == Request { verb: :register, number, command: :change(any_token, :register(plain)) }
 }
 
 // The claims take their limits from the types, so these are README.md's.

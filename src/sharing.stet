@@ -1,19 +1,23 @@
-// Shares an estimate among streams whose minimums it covers.
+// Shares an estimate among plain streams whose minimums it covers.
 //
 // Picture the streams as vessels that fill as one water level rises. At level 0 each has its
 // minimum. Each priority has its own band of levels, with the highest priority at the bottom, and
 // within that band its streams fill in proportion to their weights until they're at their maximums.
 // The answer is the highest level that the estimate can pay for.
-import ./stream { Priority, Rate, Stream, Weight, max_priority, max_rate, max_weight }
+import ./stream { Priority, Rate, Weight, max_priority, max_rate, max_weight }
 
 // One level adds at most 1 bit per second to a stream, and a band fills even the lightest one.
 const band_height = max_rate * max_weight
 const top_level = (max_priority + 1) * band_height
 
 // There's one level above the top, so that every level that's chosen has a next one.
-type Level = Int where 0 <= it <= top_level + 1
+pub type Level = Int where 0 <= it <= top_level + 1
 
-pub data Grant { stream: Stream, rate: Rate }
+// A stream that can use any rate between its limits.
+pub data PlainStream { priority: Priority, minimum: Rate, maximum: Rate, weight: Weight }
+  where minimum <= maximum
+
+pub data Grant { stream: PlainStream, rate: Rate }
 
 // The grants use the whole estimate, unless every stream is at its maximum.
 pub spec fn leaves_nothing_usable(grants: [Grant], estimate: Int) -> Bool {
@@ -39,7 +43,7 @@ spec fn is_fair_to(ahead: Grant, behind: Grant) -> Bool {
 }
 
 // What a rate comes to for each unit of weight, in thousandths of a bit and rounded up.
-spec fn per_weight(rate: Int, weight: Weight) -> Int { (rate * 1000 + weight - 1) / weight }
+pub spec fn per_weight(rate: Int, weight: Weight) -> Int { (rate * 1000 + weight - 1) / weight }
 
 // Within a priority, it's as if each bit above the minimums went to the stream that would then have
 // the least for its weight, and in a tie to the earlier one.
@@ -64,16 +68,21 @@ fn depth_at(priority: Priority, level: Level) -> Int {
   (level - (max_priority - priority) * band_height).clamp(0, band_height)
 }
 
-fn rate_at(stream: Stream, level: Level) -> Rate {
+pub fn rate_at(stream: PlainStream, level: Level) -> Rate {
   weighted_share = stream.weight * depth_at(stream.priority, level) / max_weight
   weighted_share.clamp(stream.minimum, stream.maximum)
 }
 
-fn total_at(streams: [Stream], level: Level) -> i128 {
+// The first level at which a stream's share comes to `rate`.
+pub fn level_of(priority: Priority, weight: Weight, rate: Rate) -> Level {
+  (max_priority - priority) * band_height + (rate * max_weight).ceil_div(weight)
+}
+
+fn total_at(streams: [PlainStream], level: Level) -> i128 {
   streams.sum(stream => i128(rate_at(stream, level)))
 }
 
-fn highest_level_within(streams: [Stream], estimate: Rate) -> Level {
+fn highest_level_within(streams: [PlainStream], estimate: Rate) -> Level {
   proved require total_at(streams, 0) <= estimate
   claim result <= top_level and total_at(streams, result) <= estimate
   claim result == top_level or total_at(streams, result + 1) > estimate
@@ -119,7 +128,7 @@ proof fn one_level_is_rounded_fairly(a: Grant, b: Grant, level: Level, wins_ties
 }
 
 // Returns a grant for each stream, in the same order.
-pub fn share(streams: [Stream], estimate: Rate) -> List<Grant> {
+pub fn share(streams: [PlainStream], estimate: Rate) -> List<Grant> {
   require streams.sum(stream => stream.minimum) <= estimate
   claim result.map(grant => grant.stream) == streams
   claim result.sum(grant => grant.rate) <= estimate

@@ -1,10 +1,10 @@
 import ./stream { Priority, Weight }
 
-fn stream(priority: Priority, minimum: Rate, maximum: Rate, weight: Weight) -> Stream {
-  Stream { name: "s", priority, minimum, maximum, weight }
+fn stream(priority: Priority, minimum: Rate, maximum: Rate, weight: Weight) -> PlainStream {
+  PlainStream { priority, minimum, maximum, weight }
 }
 
-fn rates(streams: [Stream], estimate: Rate) -> List<Int> {
+fn rates(streams: [PlainStream], estimate: Rate) -> List<Int> {
   share(streams, estimate).map(grant => Int(grant.rate))
 }
 
@@ -65,7 +65,7 @@ data Shape { is_urgent: Bool, minimum: Small, room: Small, weight: Small }
 
 // Starts from the minimums, and hands out one bit at a time. Each goes to the highest priority that
 // has room, and there to the stream that would then have the least for its weight.
-fn bit_by_bit(streams: [Stream], estimate: Int) -> List<Int> {
+fn bit_by_bit(streams: [PlainStream], estimate: Int) -> List<Int> {
   var given = streams.map(stream => Int(stream.minimum))
   while given.sum() < estimate {
     hungry = List.filled_by(streams.size, at => at).filter(at => given[at] < streams[at].maximum)

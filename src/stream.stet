@@ -4,6 +4,7 @@ pub const max_rate = 1_000_000_000_000
 pub const max_priority = 255
 pub const max_weight = 1000
 pub const max_name_size = 64
+pub const max_layers = 8
 
 // Bits per second.
 pub type Rate = Int where 0 <= it <= max_rate
@@ -17,8 +18,29 @@ pub type Weight = Int where 1 <= it <= max_weight
 pub type Name = Text
   where 1 <= it.size <= max_name_size and it.bytes.all(byte => is_name_byte(byte))
 
-pub data Stream { name: Name, priority: Priority, minimum: Rate, maximum: Rate, weight: Weight }
-  where minimum <= maximum
+// The only rates that a stream's encoder makes. A plain stream has none, and can use any rate.
+pub type Layers = List<Rate> where it.size <= max_layers and is_rising(it)
+
+pub data Stream {
+  name: Name,
+  priority: Priority,
+  minimum: Rate,
+  maximum: Rate,
+  weight: Weight,
+  layers: Layers = [],
+} where minimum <= maximum and spans(layers, minimum, maximum)
+
+pub fn Stream.is_plain(self) -> Bool { @layers.is_empty() }
+
+pub fn spans(layers: [Rate], minimum: Rate, maximum: Rate) -> Bool {
+  layers.is_empty() or (layers[0] == minimum and layers[layers.size - 1] == maximum)
+}
+
+fn is_rising(rates: [Rate]) -> Bool {
+  every i in 0..rates.size {
+    every j in 0..i { rates[j] < rates[i] }
+  }
+}
 
 fn is_name_byte(byte: u8) -> Bool {
   byte.is_letter() or byte.is_digit() or byte is '-' | '_' | '.'

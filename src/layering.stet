@@ -1,0 +1,146 @@
+// Shares an estimate among running streams, some of which can only use certain rates.
+//
+// It's as if what's left after the minimums were handed out in steps, each of which has its turn at
+// one of `sharing`'s levels. Only the steps to a layer are tried one by one, since a plain stream
+// always takes the bits that come before them. Once the layers are settled, each layered stream is
+// like a plain one that has just one rate, and `sharing` does the rest.
+import ./sharing { Grant, Level, PlainStream }
+import ./stream { Rate, Stream }
+
+pub data Allocation { stream: Stream, rate: Rate }
+
+// The stream at `at` goes from one layer to the next. Steps go by level, and then by `at`.
+data Step { level: Level, at: Size, from: Rate, to: Rate }
+
+pub spec fn is_on_a_layer(allocation: Allocation) -> Bool {
+  allocation.stream.is_plain() or allocation.stream.layers.has(allocation.rate)
+}
+
+// What's left over is too little for any stream's next step.
+pub spec fn leaves_nothing_usable(allocations: [Allocation], estimate: Int) -> Bool {
+  left = estimate - allocations.sum(allocation => allocation.rate)
+  every allocation in allocations {
+    if allocation.stream.is_plain() {
+      left == 0 or allocation.rate == allocation.stream.maximum
+    } else {
+      every layer in allocation.stream.layers {
+        layer <= allocation.rate or layer - allocation.rate > left
+      }
+    }
+  }
+}
+
+// The plain streams share as `sharing` says. No layer is reached before a bit whose turn is
+// earlier, and a stream only stops below a layer that didn't fit at its turn.
+pub spec fn is_fair(allocations: [Allocation], estimate: Int) -> Bool {
+  grants = allocations.map(allocation => as_grant(allocation))
+  sharing.is_fair(grants)
+    and sharing.is_rounded_in_order(grants)
+    and layers_wait_their_turn(allocations)
+    and every at in 0..allocations.size { stops_for_a_reason(allocations, at, estimate) }
+}
+
+spec fn as_grant(allocation: Allocation) -> Grant {
+  Grant { stream: allocation.as_plain(), rate: allocation.rate }
+}
+
+spec fn layers_wait_their_turn(allocations: [Allocation]) -> Bool {
+  every i in 0..allocations.size {
+    every j in 0..allocations.size {
+      waits_its_turn(allocations[i], allocations[j], wins_ties: i < j)
+    }
+  }
+}
+
+spec fn waits_its_turn(layered: Allocation, plain: Allocation, wins_ties: Bool) -> Bool {
+  last_step = sharing.per_weight(layered.rate, layered.stream.weight)
+  next_bit = sharing.per_weight(plain.rate + 1, plain.stream.weight)
+  if not layered.stream.is_plain()
+      and layered.rate > layered.stream.minimum
+      and plain.stream.is_plain()
+      and plain.rate < plain.stream.maximum {
+    layered.stream.priority > plain.stream.priority
+      or (layered.stream.priority == plain.stream.priority
+        and (last_step < next_bit or (last_step == next_bit and wins_ties)))
+  }
+}
+
+spec fn stops_for_a_reason(allocations: [Allocation], at: Int, estimate: Int) -> Bool {
+  allocation = allocations.get(at) else return true
+  layers = allocation.stream.layers
+  every next in 1..layers.size {
+    if layers[next - 1] == allocation.rate {
+      total_at_turn(allocations, at, layers[next]) > estimate
+    }
+  }
+}
+
+// What the rates would add up to if the stream at `at` stepped to `layer` when its turn came.
+spec fn total_at_turn(allocations: [Allocation], at: Int, layer: Rate) -> Int {
+  allocation = allocations.get(at) else return 0
+  level = sharing.level_of(allocation.stream.priority, allocation.stream.weight, layer)
+  allocations[..at].sum(earlier => reached_by(earlier, level))
+    + layer
+    + allocations[at + 1..].sum(later => reached_by(later, max(level - 1, 0)))
+}
+
+// By a level, a plain stream asks for its share, and a layered one has the highest of the layers
+// that it reached which is within its share.
+spec fn reached_by(allocation: Allocation, level: Level) -> Int {
+  Stream { priority, minimum, maximum, weight, layers, .. } = allocation.stream
+  share = sharing.rate_at(PlainStream { priority, minimum, maximum, weight }, level)
+  layers.last_where(layer => layer <= min(share, allocation.rate)) else share
+}
+
+fn Allocation.as_plain(self) -> PlainStream {
+  Stream { priority, minimum, maximum, weight, .. } = @stream
+  if @stream.is_plain() { return PlainStream { priority, minimum, maximum, weight } }
+  PlainStream { priority, minimum: @rate, maximum: @rate, weight }
+}
+
+// Returns an allocation for each stream, in the same order.
+pub fn allocate(streams: [Stream], estimate: Rate) -> List<Allocation> {
+  require streams.sum(stream => stream.minimum) <= estimate
+  claim result.map(allocation => allocation.stream) == streams
+  claim result.sum(allocation => allocation.rate) <= estimate
+  claim every each in result { each.stream.minimum <= each.rate <= each.stream.maximum }
+  claim every allocation in result { is_on_a_layer(allocation) }
+  claim leaves_nothing_usable(result, estimate)
+  claim is_fair(result, estimate)
+
+  var allocations = streams.map(stream => Allocation { stream, rate: stream.minimum })
+  for step in steps_in_order(streams) {
+    if allocations[step.at].rate == step.from and fits(allocations, step, estimate) {
+      allocations[step.at].rate = step.to
+    }
+  }
+
+  grants = sharing.share(allocations.map(allocation => allocation.as_plain()), estimate)
+  for at, grant in grants { allocations[at].rate = grant.rate }
+  allocations
+}
+
+fn steps_in_order(streams: [Stream]) -> List<Step> {
+  var steps = List<Step>()
+  for at, stream in streams {
+    for next in 1..stream.layers.size {
+      (from, to) = (stream.layers[next - 1], stream.layers[next])
+      steps.push(Step { level: sharing.level_of(stream.priority, stream.weight, to), at, from, to })
+    }
+  }
+
+  steps.sort_by(step => (step.level, step.at))
+  steps
+}
+
+// The streams that are listed earlier have had their turn at this level, and the later ones
+// haven't.
+fn fits(allocations: [Allocation], step: Step, estimate: Rate) -> Bool {
+  earlier = total_at(allocations[..step.at], step.level)
+  later = total_at(allocations[step.at + 1..], step.level - 1)
+  earlier + step.to + later <= estimate
+}
+
+fn total_at(allocations: [Allocation], level: Level) -> i128 {
+  allocations.sum(allocation => i128(sharing.rate_at(allocation.as_plain(), level)))
+}
