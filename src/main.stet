@@ -25,8 +25,12 @@ claim never uses Senders except [service.handle, Senders.close_silent]
 // A longer datagram is dropped.
 const max_request_size = 1024
 
-// Each sender remembers its last change, which may name a longer stream even when memory is short.
-const room_for_last_changes = registry.max_senders * stream.max_name_size
+// Each sender remembers its last change, which may have a longer name or more layers than the one
+// before, even when memory is short.
+const layer_size = 8
+
+const room_for_last_changes =
+  registry.max_senders * (stream.max_name_size + stream.max_layers * layer_size)
 
 data Options is cli.Cli {
   listen: net.Address,  // where senders send their requests

@@ -348,6 +348,84 @@ test "streams that are changed or removed when memory is short are divided as th
   })
 }
 
+const audio = "audio 2 32000 64000 1"
+const screen = "screen 1 300000 4000000 3"
+const layered_terms = "1 150000 1500000 1 layers=150000,500000,1500000"
+const layered_camera = "camera {layered_terms}"
+
+// An app that numbers its requests, and expects each to be accepted.
+data App { token: Text, last_number: Int = 0 }
+
+fn App.new(streams: [Text]) -> App {
+  var app = App { token: open() }
+  for stream in streams { app.change("register", stream) }
+  app
+}
+
+fn App.change(edit self, verb: Str, words: Str) {
+  @last_number += 1
+  expect send("{verb} {@last_number} {@token} {words}") == "ok {verb} {@last_number}\n"
+}
+
+// Returns the streams' lines in the answer, with commas between them.
+fn App.estimate(edit self, rate: Int) -> Text {
+  @last_number += 1
+  reply = send("estimate {@last_number} {@token} {rate}")
+  lines = reply.lines()
+  expect lines[0] == "ok estimate {@last_number} {rate}"
+  lines[1..].join(", ")
+}
+
+test "a layered camera leaves the rest to a screen, until its next layer's turn comes" {
+  with_server(() => {
+    var app = App([audio, layered_camera, screen])
+    expect app.estimate(1800000)
+      == "audio 64000 running, camera 150000 running, screen 1586000 running"
+    expect app.estimate(2063998)
+      == "audio 64000 running, camera 150000 running, screen 1849998 running"
+    expect app.estimate(2063999)
+      == "audio 64000 running, camera 500000 running, screen 1499999 running"
+  })
+}
+
+test "four cameras get the layers that fit, and a lower priority gets what they can't use" {
+  with_server(() => {
+    var app = App([audio])
+    for name in ["a", "b", "c", "d"] { app.change("register", "{name} {layered_terms}") }
+    cameras = "a 500000 running, b 500000 running, c 500000 running, d 150000 running"
+    expect app.estimate(1900000) == "audio 64000 running, {cameras}"
+    app.change("register", "file 0 0 10000000 1")
+    expect app.estimate(1900000) == "audio 64000 running, {cameras}, file 186000 running"
+  })
+}
+
+test "a registration with a wrong ending is refused, and changes nothing" {
+  with_server(() => {
+    var app = App([])
+    bad_endings = [
+      "layers=",
+      "layers=10,90,",
+      "layers=20,90",
+      "layers=10,80",
+      "layers=10,50,50,90",
+      "layers=10,60,50,90",
+      "layers=10,20,30,40,50,60,70,80,90",
+      "layers=10,+50,90",
+      "layers=10,90 layers=10,90",
+      "layers=10, 90",
+      "wait=1",
+    ]
+    for ending in bad_endings {
+      expect send("register 1 {app.token} x 1 10 90 1 {ending}") == "error register 1 bad_request\n"
+    }
+
+    expect send("estimate 0 {app.token} 89") == "ok estimate 0 89\n"
+    app.change("register", "x 1 10 90 1 layers=10,20,30,40,50,60,70,90")
+    app.change("register", "y 1 0 0 1 layers=0")
+    expect app.estimate(89) == "x 70 running, y 0 running"
+  })
+}
+
 test "a request with the wrong words is refused, and changes nothing" {
   with_server(() => {
     token = open()

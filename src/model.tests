@@ -14,7 +14,38 @@ type Small = Int where 0 <= it <= 12
 type Estimate = Int where 0 <= it <= 60
 type Weight = Int where 1 <= it <= 1000
 
-data Stream { name: Name, priority: Priority, minimum: Small, room: Small, weight: Weight }
+// A layered stream has a layer at each limit, and at each of these offsets that lies between them.
+data Stream {
+  name: Name,
+  priority: Priority,
+  minimum: Small,
+  room: Small,
+  weight: Weight,
+  offsets: [Small; 6]?,
+}
+
+fn Stream.layers(self) -> List<Int> {
+  offsets = @offsets else return []
+  List
+    .filled_by(@room + 1, offset => offset)
+    .filter(offset => offset == 0 or offset == @room or offsets.any(other => other == offset))
+    .map(offset => @minimum + offset)
+}
+
+// The rate that its next step leads to.
+fn Stream.rate_after(self, rate: Int) -> Int? {
+  if @offsets is not none { return try @layers().first_where(layer => layer > rate) }
+  if rate < @minimum + @room { rate + 1 } else { none }
+}
+
+fn Stream.words(self) -> Text {
+  var words = "{@name.name} {@priority} {@minimum} {@minimum + @room} {@weight}"
+  if @offsets is not none {
+    words.add(" layers={@layers().map(rate => "{rate}").join(",")}")
+  }
+
+  words
+}
 
 type Ask = register(Stream) | remove(Name) | estimate(Estimate) | close
 
@@ -41,8 +72,7 @@ fn Ask.verb(self) -> Str {
 
 fn Numbered.datagram(self, token: Str) -> Text {
   arguments = match @ask {
-    :register(Stream { name, priority, minimum, room, weight }) =>
-      "{name.name} {priority} {minimum} {minimum + room} {weight}"
+    :register(stream) => stream.words()
     :remove(name) => "{name.name}"
     :estimate(estimate) => "{estimate}"
     :close => ""
@@ -67,14 +97,21 @@ fn divided(streams: [Stream], estimate: Int) -> Text {
   }
 
   var rates = running.map(stream => Int(stream.minimum))
-  for _ in 0..left {
-    hungry = List
+  var stopped = Set<Int>()
+  loop {
+    steps = List
       .filled_by(running.size, at => at)
-      .filter(at => rates[at] < running[at].minimum + running[at].room)
-    next = hungry.min_by(
-      at => (-running[at].priority, (1000 * (rates[at] + 1)).ceil_div(running[at].weight), at)
+      .filter(at => not stopped.has(at))
+      .filter_map(at => running[at].rate_after(rates[at]).map(rate => (at, rate)))
+    (next, rate) = steps.min_by(
+      ((at, to)) => (-running[at].priority, (1000 * to).ceil_div(running[at].weight), at)
     ) else break
-    rates[next] += 1
+    if rate - rates[next] > left {
+      stopped.add(next)
+    } else {
+      left -= rate - rates[next]
+      rates[next] = rate
+    }
   }
 
   var lines = ""
@@ -94,7 +131,7 @@ fn ModelSender.reply(edit self, request: Numbered, is_owner: Bool, may_grow: Boo
   last = if request.ask is :estimate(_) { @last_estimate } else { @last_change }
   if last != request {
     if last is some(used) and request.number <= used.number { return "error {subject} stale\n" }
-    if @is_new_name(request.ask) and not may_grow { return "error {subject} out_of_memory\n" }
+    if @needs_memory(request.ask) and not may_grow { return "error {subject} out_of_memory\n" }
     @carry_out(request)
   }
 
@@ -103,8 +140,10 @@ fn ModelSender.reply(edit self, request: Numbered, is_owner: Bool, may_grow: Boo
   "ok {subject} {estimate}\n{@last_answer}"
 }
 
-fn ModelSender.is_new_name(self, ask: Ask) -> Bool {
-  ask is :register(stream) and @streams.all(other => other.name != stream.name)
+fn ModelSender.needs_memory(self, ask: Ask) -> Bool {
+  :register(stream) = ask else return false
+  known = @streams.first_where(other => other.name == stream.name) else return true
+  stream.layers().size > known.layers().size
 }
 
 fn ModelSender.carry_out(edit self, request: Numbered) {

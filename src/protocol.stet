@@ -2,7 +2,7 @@
 import ./answer { Answer, Line, Outcome, total_of }
 import ./registry { Token }
 import ./sender { Change, Refusal }
-import ./stream { Name, Priority, Rate, Stream, Weight }
+import ./stream { Layers, Name, Priority, Rate, Stream, Weight }
 
 pub type Verb = open | register | remove | estimate | close
 
@@ -18,14 +18,29 @@ spec fn spells(word: [u8], number: Int) -> Bool {
   word.size > 0 and word.all(byte => '0' <= byte <= '9') and value_of_digits(word, 10) == number
 }
 
-// The words are a stream's name, priority, minimum, maximum and weight.
+// The words are a stream's name, priority, minimum, maximum and weight, and then its options.
 spec fn spells_stream(words: [[u8]], stream: Stream) -> Bool {
-  words.size == 5
+  words.size >= 5
     and words[0] == stream.name
     and spells(words[1], stream.priority)
     and spells(words[2], stream.minimum)
     and spells(words[3], stream.maximum)
     and spells(words[4], stream.weight)
+    and spells_options(words[5..], stream.layers)
+}
+
+spec fn spells_options(words: [[u8]], layers: [Rate]) -> Bool {
+  match words {
+    [] => layers.is_empty()
+    [word] => spells_layers(word, layers)
+    else => false
+  }
+}
+
+spec fn spells_layers(word: [u8], layers: [Rate]) -> Bool {
+  if not word.starts_with("layers=") { return false }
+  rates = word["layers=".size..].parts(',')
+  rates.size == layers.size and every at in 0..rates.size { spells(rates[at], layers[at]) }
 }
 
 // These are the requests in README.md's table. `arguments` are the words after the number.
@@ -33,7 +48,7 @@ spec fn spells_command(verb: [u8], arguments: [[u8]], command: Command) -> Bool 
   match command {
     :open => verb == "open" and arguments.is_empty()
     :change(token, :register(stream)) => verb == "register"
-      and arguments.size == 6
+      and arguments.size >= 1
       and arguments[0] == token
       and spells_stream(arguments[1..], stream)
     :change(token, :remove(name)) =>
@@ -87,17 +102,33 @@ fn parse_command(verb: Verb, arguments: [Str]) -> Command? {
 }
 
 fn parse_stream(words: [Str]) -> Stream? {
-  [name, priority, low, high, weight] = words else return none
+  [name, priority, low, high, weight, ..] = words else return none
   minimum = try parse_rate(low)
   maximum = try parse_rate(high)
-  if minimum > maximum { return none }
+  layers = try parse_options(words[5..])
+  if minimum > maximum or not stream.spans(layers, minimum, maximum) { return none }
   Stream {
     name: try Name.of(name),
     priority: try Priority.of(try parse_digits(priority)),
     minimum,
     maximum,
     weight: try Weight.of(try parse_digits(weight)),
+    layers,
   }
+}
+
+fn parse_options(words: [Str]) -> Layers? {
+  match words {
+    [] => Layers.of([])
+    [word] => parse_layers(word)
+    else => none
+  }
+}
+
+fn parse_layers(word: Str) -> Layers? {
+  var rates = List<Rate>()
+  for rate in (try word.strip_prefix("layers=")).split(',') { rates.push(try parse_rate(rate)) }
+  Layers.of(rates)
 }
 
 fn parse_rate(word: Str) -> Rate? { Rate.of(try parse_digits(word)) }

@@ -5,10 +5,11 @@ const any_token: Token = "0123456789abcdef0123456789abcdef"
 fn command_in(text: Str) -> Command? { parse(text)?.command }
 
 test "a registration is read as it was written" (number: Size, stream: Stream) {
-  Stream { name, priority, minimum, maximum, weight, .. } = stream
-  plain = Stream { name, priority, minimum, maximum, weight }
-  expect parse("register {number} {any_token} {name} {priority} {minimum} {maximum} {weight}")
-    == Request { verb: :register, number, command: :change(any_token, :register(plain)) }
+  Stream { name, priority, minimum, maximum, weight, layers } = stream
+  options = if layers.is_empty() { "" } else { "layers={layers.map(rate => "{rate}").join(",")}" }
+  expect parse(
+    "register {number} {any_token} {name} {priority} {minimum} {maximum} {weight} {options}"
+  ) == Request { verb: :register, number, command: :change(any_token, :register(stream)) }
 }
 
 // The claims take their limits from the types, so these are README.md's.
@@ -17,6 +18,8 @@ test "the largest and smallest values are accepted" {
   rate = 1_000_000_000_000
   expect command_in("register 0 {any_token} {name} 255 {rate} {rate} 1000") is not none
   expect command_in("register 0 {any_token} a 0 0 0 1") is not none
+  expect command_in("register 0 {any_token} a 0 0 0 1 layers=0") is not none
+  expect command_in("register 0 {any_token} a 0 0 {rate} 1 layers=0,1,2,3,4,5,6,{rate}") is not none
   expect command_in("estimate 0 {any_token} {rate}") == :estimate(any_token, rate)
   expect parse("open {1 << 56}")?.number == 1 << 56
   expect parse("open {(1 << 56) + 1}") is none

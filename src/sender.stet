@@ -59,8 +59,15 @@ spec fn without(streams: [Stream], name: Str) -> [Stream] {
 }
 
 // The change registers a name that the sender doesn't have.
-pub spec fn Sender.is_added_to(self, change: Change) -> Bool {
+spec fn Sender.is_added_to(self, change: Change) -> Bool {
   change is :register(stream) and @streams.current().all(other => other.name != stream.name)
+}
+
+// The change registers a new name, or gives a stream more layers than it has.
+pub spec fn Sender.is_grown_by(self, change: Change) -> Bool {
+  change is :register(stream) and @streams.current().all(other => {
+    other.name != stream.name or other.layers.size < stream.layers.size
+  })
 }
 
 // `answer` divides this estimate among the streams that the sender has now.
@@ -69,7 +76,7 @@ pub spec fn Sender.is_divided_by(self, answer: Answer, estimate: Rate) -> Bool {
 }
 
 // A change that isn't newer than the last is only accepted if it's a copy of it. A newer one is
-// only refused if it would add a stream to a full sender, or while memory is short.
+// only refused if it would add a stream to a full sender, or grow one while memory is short.
 pub spec fn Sender.refusal_of_change(
   self,
   number: Size,
@@ -78,9 +85,8 @@ pub spec fn Sender.refusal_of_change(
 ) -> Refusal? {
   if @last_change == NumberedChange { number, change } { return none }
   if @last_change is some(last) and number <= last.number { return :stale }
-  if not @is_added_to(change) { return none }
-  if @streams.current().size == max_streams { return :too_many_streams }
-  if may_grow { none } else { :out_of_memory }
+  if @is_added_to(change) and @streams.current().size == max_streams { return :too_many_streams }
+  if @is_grown_by(change) and not may_grow { :out_of_memory } else { none }
 }
 
 pub spec fn Sender.refusal_of_estimate(self, number: Size, estimate: Rate) -> Refusal? {
@@ -140,7 +146,7 @@ pub fn Sender.apply(edit self, number: Size, change: Change, may_grow: Bool) fai
   }
 
   spec has_room = may_grow and (old @streams).current().size < max_streams
-  claim if is_new and (has_room or not (old self).is_added_to(change)) { succeeds }
+  claim if is_new and (has_room or not (old self).is_grown_by(change)) { succeeds }
   claim if succeeds { @last_change == NumberedChange { number, change } }
   claim @last_estimate == old @last_estimate and @streams.answered() == (old @streams).answered()
 
@@ -167,7 +173,12 @@ pub fn Sender.apply(edit self, number: Size, change: Change, may_grow: Bool) fai
 // Registering a name again replaces its stream.
 fn register(edit streams: StreamTable, stream: Stream, may_grow: Bool) fails Refusal {
   proof replacing_keeps_others(streams.current(), stream)
-  if streams.replace(stream) { return }
+  if streams.get(stream.name) is some(known) {
+    if stream.layers.size > known.layers.size and not may_grow { fail :out_of_memory }
+    streams.replace(stream)
+    return
+  }
+
   if streams.size() >= max_streams { fail :too_many_streams }
   if not may_grow { fail :out_of_memory }
   streams.add(stream)

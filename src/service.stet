@@ -39,11 +39,11 @@ spec fn is_outcome(request: Request, found: Sender, saved: Sender, reply: Reply)
   }
 }
 
-// The request is an `open`, or registers a name that its sender doesn't have.
+// The request is an `open`, or registers a new name or more layers.
 spec fn asks_for_more(request: Request) -> Bool {
   match request.command {
     some(:open) => true
-    some(:change(_, change)) => last Senders.find returned some(found) and found.is_added_to(change)
+    some(:change(_, change)) => last Senders.find returned some(found) and found.is_grown_by(change)
     else => false
   }
 }

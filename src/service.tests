@@ -28,7 +28,11 @@ fn open_growing() -> Token {
 
 test "a request that's refused for lack of memory changes nothing, and can be sent again" {
   token = open_growing()
-  request = each("register 3 {token} screen 0 10 20 1", "open 1")
+  request = each(
+    "register 3 {token} screen 0 10 20 1",
+    "register 3 {token} audio 0 10 20 1 layers=10,20",
+    "open 1",
+  )
   before = find(token)
   expect send(request, may_grow: false) == :refused(:out_of_memory)
   expect find(token) == before
@@ -48,6 +52,17 @@ test "a request that needs no more memory is accepted when it's short" {
   expect find(token) is none
 }
 
+test "a stream may have other layers when memory is short, but not more of them" {
+  token = open()
+  camera = "{token} camera 0 10 90 1"
+  expect send("register 1 {camera} layers=10,50,90") == :done
+  expect send("estimate 1 {token} 100", may_grow: false) is :divided(_)
+  expect send("register 2 {camera} layers=10,60,90", may_grow: false) == :done
+  expect send("register 3 {camera} layers=10,50,60,90", may_grow: false) == :refused(:out_of_memory)
+  expect send("register 4 {camera} layers=10,90", may_grow: false) == :done
+  expect send("register 5 {camera}", may_grow: false) == :done
+}
+
 test "an estimate for a longer name than the last one's is answered when memory is short" {
   token = open()
   expect send("register 1 {token} a 0 10 20 1") == :done
@@ -60,19 +75,28 @@ test "an estimate for a longer name than the last one's is answered when memory 
 
 type NameSize = Int where 1 <= it <= 64
 type Small = Int where 0 <= it <= 20
+type LayerCount = Int where 1 <= it <= 8
 
-// `remove` picks one of the names that have been registered.
-type Step = register(NameSize, minimum: Small) | remove(Small) | estimate(Small)
+// `remove` and `add_layers` pick one of the names that have been registered.
+type Step =
+  | register(NameSize, minimum: Small)
+  | add_layers(Small, LayerCount)
+  | remove(Small)
+  | estimate(Small)
 
 fn Step.datagram(self, number: Int, token: Token, names: [Text]) -> Text {
   match self {
     :register(size, minimum) => "register {number} {token} {"a".repeat(size)} 0 {minimum} 20 1"
+    :add_layers(pick, count) => {
+      layers = List.filled_by(count, at => "{at + 1}").join(",")
+      "register {number} {token} {names[pick % names.size]} 0 1 {count} 1 layers={layers}"
+    }
     :remove(pick) => "remove {number} {token} {names[pick % names.size]}"
     :estimate(estimate) => "estimate {number} {token} {estimate}"
   }
 }
 
-// The runtime's measure of a sender. It remembers one change, whose name may be of any size, so
+// The runtime's measure of a sender. It remembers one change, which may be of any size, so
 // this first makes that the same one each time.
 fn measure(token: Token, number: Int) -> Int {
   expect send("remove {number} {token} nothing") == :done

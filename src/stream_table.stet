@@ -1,13 +1,13 @@
 // A sender's streams as they are now, and what its last answer gave them.
 //
-// A stream's row has room for both from the moment that it's registered. So only a new name takes
-// more memory, and an estimate never does.
+// A stream's row has room for both from the moment that it's registered. So only a new name or more
+// layers take more memory, and an estimate never does.
 import ./answer { Line, Outcome }
-import ./stream { Name, Priority, Rate, Stream, Weight }
+import ./stream { Layers, Name, Rate, Stream, max_weight }
 
-// A stream without its name, which always takes the same amount of memory.
-data Terms { priority: Priority, minimum: Rate, maximum: Rate, weight: Weight }
-  where minimum <= maximum
+// A stream without its name. There can be millions, so the small numbers are narrow and come first.
+data Terms { priority: u8, weight: u16, minimum: Rate, maximum: Rate, layers: Layers }
+  where 1 <= weight <= max_weight and minimum <= maximum and stream.spans(layers, minimum, maximum)
 
 // `place` is the position of the stream's line in the answer.
 data Answered { place: Size, outcome: Outcome }
@@ -24,13 +24,13 @@ pub type StreamTable { rows: List<Row> }
   claim every row in @rows { row.current is not none or row.answered is not none }
 
 fn Terms.of(stream: Stream) -> Terms {
-  Stream { priority, minimum, maximum, weight, .. } = stream
-  Terms { priority, minimum, maximum, weight }
+  Stream { name: _, priority, minimum, maximum, weight, layers } = stream
+  Terms { priority: u8(priority), weight: u16(weight), minimum, maximum, layers }
 }
 
 fn named(name: Name, terms: Terms?) -> Stream? {
-  Terms { priority, minimum, maximum, weight } = try terms
-  Stream { name, priority, minimum, maximum, weight }
+  Terms { priority, weight, minimum, maximum, layers } = try terms
+  Stream { name, priority, minimum, maximum, weight, layers }
 }
 
 fn Row.placed_line(self) -> PlacedLine? {
@@ -88,6 +88,14 @@ fn StreamTable.find(self, name: Str) -> Size? {
   at
 }
 
+pub fn StreamTable.get(self, name: Str) -> Stream? {
+  claim result == @current().first_where(stream => stream.name == name)
+
+  at = try @find(name)
+  proof splits_at(@rows, at)
+  named(@rows[at].name, @rows[at].current)
+}
+
 pub fn StreamTable.add(edit self, stream: Stream) {
   claim @current() == (old self).current() + [stream]
   claim @answered() == (old self).answered()
@@ -95,22 +103,17 @@ pub fn StreamTable.add(edit self, stream: Stream) {
   @rows.push(Row { name: stream.name, current: Terms.of(stream), answered: none })
 }
 
-// Returns false if no stream has that name.
-pub fn StreamTable.replace(edit self, stream: Stream) -> Bool {
+pub fn StreamTable.replace(edit self, stream: Stream) {
+  proved require @current().any(other => other.name == stream.name)
   spec before = (old self).current()
-  claim if before.find_where(other => other.name == stream.name) is some(at) {
-    result and @current() == before[..at] + [stream] + before[at + 1..]
-  } else {
-    not result and self == old self
-  }
-
+  claim before.find_where(other => other.name == stream.name) is some(at)
+    and @current() == before[..at] + [stream] + before[at + 1..]
   claim @answered() == (old self).answered()
 
-  at = @find(stream.name) else return false
+  at = @find(stream.name) else panic("only a stream that's there is replaced")
   proof splits_at(@rows, at)
   @rows[at].current = Terms.of(stream)
   proof splits_at(@rows, at)
-  true
 }
 
 // A stream that the last answer had keeps its row until the next one.
