@@ -1,8 +1,9 @@
 // What an app is told about one estimate.
-import ./stream { Name, Rate }
+import ./stream { Hold, Name, Rate }
 
-// What an answer gave one stream.
-pub data Outcome { rate: Rate, is_paused: Bool }
+// What an answer gave one stream. `times_held` counts the answers in a row that have held it, up to
+// and including this one.
+pub data Outcome { rate: Rate, is_paused: Bool, times_held: Hold }
 
 pub data Line { name: Name, outcome: Outcome }
 

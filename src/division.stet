@@ -1,91 +1,144 @@
 // Divides one estimate: it decides which streams run, and then shares the estimate among them.
-import ./answer { Answer, Line, Outcome }
+import ./answer { Answer, Line }
+import ./holding { Entrant }
 import ./layering { Allocation }
-import ./stream { Rate, Stream }
+import ./stream { Rate }
+
+// `is_held` means that the stream would have resumed but for its hold.
+pub data Pause { entrant: Entrant, is_held: Bool }
 
 // Both lists have the highest priority first.
 pub type Division {
   pub readonly estimate: Rate,
   pub readonly running: List<Allocation>,
-  pub readonly paused: List<Stream>,
+  pub readonly paused: List<Pause>,
 }
   claim @running.sum(grant => grant.rate) <= @estimate
-  claim every grant in @running { grant.stream.minimum <= grant.rate <= grant.stream.maximum }
+  claim every grant in @running {
+    grant.entrant.stream.minimum <= grant.rate <= grant.entrant.stream.maximum
+  }
+
   claim every grant in @running { layering.is_on_a_layer(grant) }
+  claim every grant in @running { layering.waits_as_it_should(grant) }
   claim layering.leaves_nothing_usable(@running, @estimate)
   claim layering.is_fair(@running, @estimate)
-  claim pauses_by_priority(@running.map(grant => grant.stream), @paused, @estimate)
+  claim pauses_by_priority(@running.map(grant => grant.entrant), @paused, @estimate)
+  claim resumes_after_holds(@running.map(grant => grant.entrant), @paused)
 
 pub fn Division.allocated(self) -> Rate {
   prove @running.sum(grant => grant.rate) <= @estimate
   @running.sum(grant => grant.rate)
 }
 
-pub spec fn Division.streams(self) -> [Stream] { @running.map(grant => grant.stream) + @paused }
+pub spec fn Division.entrants(self) -> [Entrant] {
+  @running.map(grant => grant.entrant) + @paused.map(pause => pause.entrant)
+}
 
 // The running streams come first.
 pub fn Division.answer(self) -> Answer {
-  running = @running.map(grant => Line {
-    name: grant.stream.name,
-    outcome: Outcome { rate: grant.rate, is_paused: false },
-  })
+  claim result.estimate == @estimate and result.lines.size == @entrants().size
+  claim every at, entrant in @entrants() {
+    result.lines[at].name == entrant.stream.name
+      and entrant.keeps_its_hold(result.lines[at].outcome)
+  }
 
-  paused =
-    @paused.map(stream => Line { name: stream.name, outcome: Outcome { rate: 0, is_paused: true } })
+  claim every at, grant in @running {
+    outcome = result.lines[at].outcome
+    outcome.rate == grant.rate
+      and not outcome.is_paused
+      and (outcome.times_held > 0) == grant.is_held
+  }
+
+  claim every at, pause in @paused {
+    outcome = result.lines[@running.size + at].outcome
+    outcome.rate == 0 and outcome.is_paused and (outcome.times_held > 0) == pause.is_held
+  }
+
+  running =
+    @running.map(grant => line_of(grant.entrant, grant.rate, is_paused: false, grant.is_held))
+  paused = @paused.map(pause => line_of(pause.entrant, 0, is_paused: true, pause.is_held))
   Answer.new(@estimate, running + paused)
 }
 
-spec fn minimums(streams: [Stream]) -> Int { streams.sum(stream => stream.minimum) }
+fn line_of(entrant: Entrant, rate: Rate, is_paused: Bool, is_held: Bool) -> Line {
+  proved require not is_held or entrant.may_be_held()
 
-// Nothing runs below a paused stream. And a stream is only paused if it's below another that is, or
-// if its minimum doesn't fit beside those of the running streams.
-spec fn pauses_by_priority(running: [Stream], paused: [Stream], estimate: Int) -> Bool {
-  every stream in paused {
-    running.all(other => other.priority >= stream.priority)
-      and (paused.any(other => other.priority > stream.priority)
-        or minimums(running) + stream.minimum > estimate)
+  Line { name: entrant.stream.name, outcome: entrant.outcome(rate, is_paused, is_held) }
+}
+
+spec fn minimums(entrants: [Entrant]) -> Int { entrants.sum(entrant => entrant.stream.minimum) }
+
+spec fn is_below(pause: Pause, other: Pause) -> Bool {
+  pause.entrant.stream.priority < other.entrant.stream.priority
+}
+
+// Nothing runs below a paused stream. And a stream is only paused if it's held, if it's below
+// another that's paused, or if its minimum doesn't fit beside those of the running streams.
+spec fn pauses_by_priority(running: [Entrant], paused: [Pause], estimate: Int) -> Bool {
+  every pause in paused {
+    running.all(other => other.stream.priority >= pause.entrant.stream.priority)
+      and (pause.is_held
+        or paused.any(other => is_below(pause, other))
+        or minimums(running) + pause.entrant.stream.minimum > estimate)
   }
 }
 
-// Among streams of one priority, the earlier in `streams` is the first to get its minimum.
-pub fn divide(streams: [Stream], estimate: Rate) -> Division {
-  claim result.estimate == estimate
-  claim is_permutation(result.streams(), streams)
-  claim result.paused.is_empty() == (minimums(streams) <= estimate)
+// No stream runs that has to wait. One is only held if it has to, and isn't below a paused stream.
+spec fn resumes_after_holds(running: [Entrant], paused: [Pause]) -> Bool {
+  running.all(entrant => not entrant.waits_to_resume()) and every pause in paused {
+    if pause.is_held {
+      pause.entrant.waits_to_resume() and paused.all(other => not is_below(pause, other))
+    }
+  }
+}
 
-  (admitted, paused) = admit(streams.sorted_by(stream => -stream.priority), estimate)
+// If the estimate covers every minimum, only held streams and those below them are paused. If it
+// doesn't, something is.
+pub spec fn pauses_only_when_short(entrants: [Entrant], paused: [Pause], estimate: Int) -> Bool {
+  if minimums(entrants) > estimate { return not paused.is_empty() }
+  every pause in paused {
+    pause.is_held or (paused[0].is_held and is_below(pause, paused[0]))
+  }
+}
+
+// Among streams of one priority, the earlier in `entrants` is the first to get its minimum.
+pub fn divide(entrants: [Entrant], estimate: Rate) -> Division {
+  claim result.estimate == estimate
+  claim is_permutation(result.entrants(), entrants)
+  claim pauses_only_when_short(entrants, result.paused, estimate)
+
+  (admitted, paused) = admit(entrants.sorted_by(entrant => -entrant.stream.priority), estimate)
   Division { estimate, running: layering.allocate(admitted, estimate), paused }
 }
 
 // Returns the streams that run and those that are paused.
-fn admit(ranked: [Stream], estimate: Rate) -> (List<Stream>, List<Stream>) {
+fn admit(ranked: [Entrant], estimate: Rate) -> (List<Entrant>, List<Pause>) {
   proved require every i in 0..ranked.size {
-    every j in i..ranked.size { ranked[i].priority >= ranked[j].priority }
+    every j in i..ranked.size { ranked[i].stream.priority >= ranked[j].stream.priority }
   }
 
-  claim is_permutation(result.0 + result.1, ranked)
+  claim is_permutation(result.0 + result.1.map(pause => pause.entrant), ranked)
   claim minimums(result.0) <= estimate
-  claim result.1.is_empty() == (minimums(ranked) <= estimate)
+  claim pauses_only_when_short(ranked, result.1, estimate)
   claim pauses_by_priority(result.0, result.1, estimate)
+  claim resumes_after_holds(result.0, result.1)
 
-  var admitted = List<Stream>(), paused = List<Stream>(), unreserved = estimate
-  for at, stream in ranked {
-    invariant is_permutation(admitted + paused, ranked[..at])
+  var admitted = List<Entrant>(), paused = List<Pause>(), unreserved = estimate
+  for at, entrant in ranked {
+    invariant is_permutation(admitted + paused.map(pause => pause.entrant), ranked[..at])
     invariant minimums(admitted) + unreserved == estimate
-    invariant if paused.is_empty() {
-      admitted == ranked[..at]
-    } else {
-      minimums(ranked[..at]) > estimate
-    }
+    invariant pauses_only_when_short(ranked[..at], paused, estimate)
+    invariant every other in paused { not is_below(paused[0], other) }
 
-    invariant every other in paused { paused[0].priority >= other.priority }
-
-    is_outranked = paused.first() is some(first) and first.priority > stream.priority
+    stream = entrant.stream
+    is_outranked = paused.first() is some(first) and first.entrant.stream.priority > stream.priority
     if is_outranked or stream.minimum > unreserved {
-      paused.push(stream)
+      paused.push(Pause { entrant, is_held: false })
+    } else if entrant.waits_to_resume() {
+      paused.push(Pause { entrant, is_held: true })
     } else {
       unreserved -= stream.minimum
-      admitted.push(stream)
+      admitted.push(entrant)
     }
   }
 

@@ -1,13 +1,23 @@
-import ./stream { Name, Priority }
+import ./answer { Outcome }
+import ./stream { Name, Priority, Stream }
 
 fn stream(name: Name, priority: Priority, minimum: Rate, maximum: Rate) -> Stream {
   Stream { name, priority, minimum, maximum, weight: 1 }
 }
 
+fn describe(entrants: [Entrant], estimate: Rate) -> Text {
+  lines = divide(entrants, estimate).answer().lines.map(line => {
+    Outcome { rate, is_paused, times_held } = line.outcome
+    held = if times_held > 0 { ",held:{times_held}" } else { "" }
+    if is_paused { "{line.name}=paused{held}" } else { "{line.name}={rate}{held}" }
+  })
+
+  lines.join(" ")
+}
+
+// Each stream's first answer.
 fn outcome(streams: [Stream], estimate: Rate) -> Text {
-  division = divide(streams, estimate)
-  running = division.running.map(grant => "{grant.stream.name}={grant.rate}")
-  (running + division.paused.map(stream => "{stream.name}=paused")).join(" ")
+  describe(streams.map(stream => Entrant { stream, last: none }), estimate)
 }
 
 fn call() -> List<Stream> {
@@ -39,10 +49,53 @@ test "a stream with no minimum isn't paused by an estimate of 0" {
   expect outcome([], 0) == ""
 }
 
-test "any division keeps the spec's limits" (streams: List<Stream>, estimate: Rate) {
-  division = divide(streams, estimate)
+// A stream with a hold of 2, whose last answer gave it this rate or else paused it.
+fn after(stream: Stream, rate: Rate?, times_held: u16 = 0) -> Entrant {
+  last = Outcome { rate: rate else 0, is_paused: rate is none, times_held }
+  Entrant { stream: Stream { ..stream, hold: 2 }, last }
+}
+
+fn camera() -> Stream {
+  Stream { ..stream("camera", 1, 10, 90), layers: [10, 30, 50, 90] }
+}
+
+test "a paused stream is held while it fits, until it has served its hold" {
+  expect describe([after(camera(), none)], 100) == "camera=paused,held:1"
+  expect describe([after(camera(), none, times_held: 1)], 10) == "camera=paused,held:2"
+  expect describe([after(camera(), none, times_held: 1)], 9) == "camera=paused"
+  expect describe([after(camera(), none, times_held: 2)], 100) == "camera=90"
+}
+
+test "a held stream leaves its room to its own priority, and nothing runs or is held below it" {
+  (peer, lower) = (stream("peer", 1, 95, 200), stream("lower", 0, 0, 5))
+  expect describe([after(camera(), none), after(peer, 95), after(lower, none)], 100)
+    == "peer=100 camera=paused,held:1 lower=paused"
+}
+
+test "only a step above the last rate is held, and only if it fits at its turn" {
+  expect describe([after(camera(), 50)], 49) == "camera=30"
+  expect describe([after(camera(), 50)], 89) == "camera=50"
+  expect describe([after(camera(), 50)], 90) == "camera=50,held:1"
+  expect describe([after(camera(), 49)], 90) == "camera=30,held:1"
+
+  file = after(stream("file", 1, 0, 900), 0)
+  expect describe([after(camera(), 50), file], 178) == "camera=50 file=128"
+  expect describe([after(camera(), 50), file], 179) == "camera=50,held:1 file=129"
+}
+
+test "a running stream doesn't wait for a minimum that has been raised" {
+  expect describe([after(camera(), 5)], 100) == "camera=10,held:1"
+}
+
+test "any division keeps the spec's limits" (entrants: List<Entrant>, estimate: Rate) {
+  division = divide(entrants, estimate)
   expect division.running.sum(grant => grant.rate) <= estimate
-  expect division.running.all(grant => grant.stream.minimum <= grant.rate <= grant.stream.maximum)
-  expect division.paused.is_empty() == (streams.sum(stream => stream.minimum) <= estimate)
-  expect division.running.size + division.paused.size == streams.size
+  for Allocation { entrant, rate, .. } in division.running {
+    expect entrant.stream.minimum <= rate <= entrant.stream.maximum
+  }
+
+  is_covered = entrants.sum(entrant => entrant.stream.minimum) <= estimate
+  expect division.paused.is_empty()
+    == (is_covered and division.paused.all(pause => not pause.is_held))
+  expect division.running.size + division.paused.size == entrants.size
 }

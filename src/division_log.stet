@@ -11,7 +11,7 @@ const max_field_size = 32_000
 pub fn record(key: SenderKey, number: Size, division: Division) {
   // The start of a token is enough to find a sender in the log, and too little to act for it.
   sender = "{key.address}/{key.token.first_bytes(8)}"
-  rates = division.running.map(grant => "{grant.stream.name}:{grant.rate}").join(" ")
+  rates = division.running.map(grant => "{grant.entrant.stream.name}:{grant.rate}").join(" ")
   fields = [
     LogField.text("sender", sender),
     LogField.number("number", number),
@@ -22,7 +22,8 @@ pub fn record(key: SenderKey, number: Size, division: Division) {
   ]
   Log.record(LogRecord.new("divided", level: :info, fields, max_text_bytes: max_field_size))
 
-  for stream in division.paused {
+  for pause in division.paused {
+    stream = pause.entrant.stream
     logging.log(
       :warn,
       "paused for lack of capacity",

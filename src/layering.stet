@@ -4,34 +4,48 @@
 // one of `sharing`'s levels. Only the steps to a layer are tried one by one, since a plain stream
 // always takes the bits that come before them. Once the layers are settled, each layered stream is
 // like a plain one that has just one rate, and `sharing` does the rest.
+import ./holding { Entrant }
 import ./sharing { Grant, Level, PlainStream }
 import ./stream { Rate, Stream }
 
-pub data Allocation { stream: Stream, rate: Rate }
+// `is_held` means that its next layer would have fit.
+pub data Allocation { entrant: Entrant, rate: Rate, is_held: Bool }
 
 // The stream at `at` goes from one layer to the next. Steps go by level, and then by `at`.
 data Step { level: Level, at: Size, from: Rate, to: Rate }
 
 pub spec fn is_on_a_layer(allocation: Allocation) -> Bool {
-  allocation.stream.is_plain() or allocation.stream.layers.has(allocation.rate)
+  allocation.entrant.stream.is_plain() or allocation.entrant.stream.layers.has(allocation.rate)
 }
 
-// What's left over is too little for any stream's next step.
+// It has taken no step that it had to wait for, and is only held if its next step is one.
+pub spec fn waits_as_it_should(allocation: Allocation) -> Bool {
+  Allocation { entrant, rate, is_held } = allocation
+  layers = entrant.stream.layers
+  (entrant.stream.is_plain() or rate == entrant.stream.minimum or not entrant.waits_for_layer(rate))
+    and if is_held {
+      any next in 1..layers.size {
+        layers[next - 1] == rate and entrant.waits_for_layer(layers[next])
+      }
+    }
+}
+
+// What's left over is too little for any stream's next step, unless that's held.
 pub spec fn leaves_nothing_usable(allocations: [Allocation], estimate: Int) -> Bool {
   left = estimate - allocations.sum(allocation => allocation.rate)
   every allocation in allocations {
-    if allocation.stream.is_plain() {
-      left == 0 or allocation.rate == allocation.stream.maximum
+    if allocation.entrant.stream.is_plain() {
+      left == 0 or allocation.rate == allocation.entrant.stream.maximum
     } else {
-      every layer in allocation.stream.layers {
-        layer <= allocation.rate or layer - allocation.rate > left
+      every layer in allocation.entrant.stream.layers {
+        allocation.is_held or layer <= allocation.rate or layer - allocation.rate > left
       }
     }
   }
 }
 
 // The plain streams share as `sharing` says. No layer is reached before a bit whose turn is
-// earlier, and a stream only stops below a layer that didn't fit at its turn.
+// earlier, and a stream only stops below a layer that didn't fit at its turn, or is held and did.
 pub spec fn is_fair(allocations: [Allocation], estimate: Int) -> Bool {
   grants = allocations.map(allocation => as_grant(allocation))
   sharing.is_fair(grants)
@@ -53,24 +67,24 @@ spec fn layers_wait_their_turn(allocations: [Allocation]) -> Bool {
 }
 
 spec fn waits_its_turn(layered: Allocation, plain: Allocation, wins_ties: Bool) -> Bool {
-  last_step = sharing.per_weight(layered.rate, layered.stream.weight)
-  next_bit = sharing.per_weight(plain.rate + 1, plain.stream.weight)
-  if not layered.stream.is_plain()
-      and layered.rate > layered.stream.minimum
-      and plain.stream.is_plain()
-      and plain.rate < plain.stream.maximum {
-    layered.stream.priority > plain.stream.priority
-      or (layered.stream.priority == plain.stream.priority
+  last_step = sharing.per_weight(layered.rate, layered.entrant.stream.weight)
+  next_bit = sharing.per_weight(plain.rate + 1, plain.entrant.stream.weight)
+  if not layered.entrant.stream.is_plain()
+      and layered.rate > layered.entrant.stream.minimum
+      and plain.entrant.stream.is_plain()
+      and plain.rate < plain.entrant.stream.maximum {
+    layered.entrant.stream.priority > plain.entrant.stream.priority
+      or (layered.entrant.stream.priority == plain.entrant.stream.priority
         and (last_step < next_bit or (last_step == next_bit and wins_ties)))
   }
 }
 
 spec fn stops_for_a_reason(allocations: [Allocation], at: Int, estimate: Int) -> Bool {
   allocation = allocations.get(at) else return true
-  layers = allocation.stream.layers
+  layers = allocation.entrant.stream.layers
   every next in 1..layers.size {
     if layers[next - 1] == allocation.rate {
-      total_at_turn(allocations, at, layers[next]) > estimate
+      allocation.is_held == (total_at_turn(allocations, at, layers[next]) <= estimate)
     }
   }
 }
@@ -78,7 +92,8 @@ spec fn stops_for_a_reason(allocations: [Allocation], at: Int, estimate: Int) ->
 // What the rates would add up to if the stream at `at` stepped to `layer` when its turn came.
 spec fn total_at_turn(allocations: [Allocation], at: Int, layer: Rate) -> Int {
   allocation = allocations.get(at) else return 0
-  level = sharing.level_of(allocation.stream.priority, allocation.stream.weight, layer)
+  level =
+    sharing.level_of(allocation.entrant.stream.priority, allocation.entrant.stream.weight, layer)
   allocations[..at].sum(earlier => reached_by(earlier, level))
     + layer
     + allocations[at + 1..].sum(later => reached_by(later, max(level - 1, 0)))
@@ -87,30 +102,37 @@ spec fn total_at_turn(allocations: [Allocation], at: Int, layer: Rate) -> Int {
 // By a level, a plain stream asks for its share, and a layered one has the highest of the layers
 // that it reached which is within its share.
 spec fn reached_by(allocation: Allocation, level: Level) -> Int {
-  Stream { priority, minimum, maximum, weight, layers, .. } = allocation.stream
+  Stream { priority, minimum, maximum, weight, layers, .. } = allocation.entrant.stream
   share = sharing.rate_at(PlainStream { priority, minimum, maximum, weight }, level)
   layers.last_where(layer => layer <= min(share, allocation.rate)) else share
 }
 
 fn Allocation.as_plain(self) -> PlainStream {
-  Stream { priority, minimum, maximum, weight, .. } = @stream
-  if @stream.is_plain() { return PlainStream { priority, minimum, maximum, weight } }
+  Stream { priority, minimum, maximum, weight, .. } = @entrant.stream
+  if @entrant.stream.is_plain() { return PlainStream { priority, minimum, maximum, weight } }
   PlainStream { priority, minimum: @rate, maximum: @rate, weight }
 }
 
 // Returns an allocation for each stream, in the same order.
-pub fn allocate(streams: [Stream], estimate: Rate) -> List<Allocation> {
-  require streams.sum(stream => stream.minimum) <= estimate
-  claim result.map(allocation => allocation.stream) == streams
+pub fn allocate(entrants: [Entrant], estimate: Rate) -> List<Allocation> {
+  require entrants.sum(entrant => entrant.stream.minimum) <= estimate
+  claim result.map(allocation => allocation.entrant) == entrants
   claim result.sum(allocation => allocation.rate) <= estimate
-  claim every each in result { each.stream.minimum <= each.rate <= each.stream.maximum }
-  claim every allocation in result { is_on_a_layer(allocation) }
+  claim every each in result {
+    each.entrant.stream.minimum <= each.rate <= each.entrant.stream.maximum
+  }
+
+  claim every allocation in result { is_on_a_layer(allocation) and waits_as_it_should(allocation) }
   claim leaves_nothing_usable(result, estimate)
   claim is_fair(result, estimate)
 
-  var allocations = streams.map(stream => Allocation { stream, rate: stream.minimum })
-  for step in steps_in_order(streams) {
-    if allocations[step.at].rate == step.from and fits(allocations, step, estimate) {
+  var allocations =
+    entrants.map(entrant => Allocation { entrant, rate: entrant.stream.minimum, is_held: false })
+  for step in steps_in_order(entrants) {
+    if allocations[step.at].rate != step.from or not fits(allocations, step, estimate) { continue }
+    if entrants[step.at].waits_for_layer(step.to) {
+      allocations[step.at].is_held = true
+    } else {
       allocations[step.at].rate = step.to
     }
   }
@@ -120,9 +142,10 @@ pub fn allocate(streams: [Stream], estimate: Rate) -> List<Allocation> {
   allocations
 }
 
-fn steps_in_order(streams: [Stream]) -> List<Step> {
+fn steps_in_order(entrants: [Entrant]) -> List<Step> {
   var steps = List<Step>()
-  for at, stream in streams {
+  for at, entrant in entrants {
+    stream = entrant.stream
     for next in 1..stream.layers.size {
       (from, to) = (stream.layers[next - 1], stream.layers[next])
       steps.push(Step { level: sharing.level_of(stream.priority, stream.weight, to), at, from, to })

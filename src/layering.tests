@@ -10,7 +10,8 @@ fn layered(priority: Priority, layers: Layers, weight: Weight = 1) -> Stream {
 }
 
 fn rates(streams: [Stream], estimate: Rate) -> List<Int> {
-  allocate(streams, estimate).map(allocation => Int(allocation.rate))
+  entrants = streams.map(stream => Entrant { stream, last: none })
+  allocate(entrants, estimate).map(allocation => Int(allocation.rate))
 }
 
 test "a stream alone gets the highest layer that fits" {

@@ -21,6 +21,7 @@ spec fn spells(word: [u8], number: Int) -> Bool {
 // The words are a stream's name, priority, minimum, maximum and weight, and then its options.
 spec fn spells_stream(words: [[u8]], stream: Stream) -> Bool {
   words.size >= 5
+    and stream.hold == 0
     and words[0] == stream.name
     and spells(words[1], stream.priority)
     and spells(words[2], stream.minimum)

@@ -1,15 +1,21 @@
 import ./division
+import ./holding { Entrant }
 
 const any_token: Token = "0123456789abcdef0123456789abcdef"
 
 fn command_in(text: Str) -> Command? { parse(text)?.command }
 
 test "a registration is read as it was written" (number: Size, stream: Stream) {
-  Stream { name, priority, minimum, maximum, weight, layers } = stream
+  Stream { name, priority, minimum, maximum, weight, layers, hold: _ } = stream
   options = if layers.is_empty() { "" } else { "layers={layers.map(rate => "{rate}").join(",")}" }
   expect parse(
     "register {number} {any_token} {name} {priority} {minimum} {maximum} {weight} {options}"
-  ) == Request { verb: :register, number, command: :change(any_token, :register(stream)) }
+  )
+    == Request {
+      verb: :register,
+      number,
+      command: :change(any_token, :register(Stream { ..stream, hold: 0 })),
+    }
 }
 
 // The claims take their limits from the types, so these are README.md's.
@@ -32,7 +38,7 @@ test "words may be set apart by any whitespace, and numbers may have leading zer
 }
 
 test "an app reads each stream's rate in an answer" (streams: List<Stream>, estimate: Rate) {
-  divided = division.divide(streams, estimate)
+  divided = division.divide(streams.map(stream => Entrant { stream, last: none }), estimate)
   request = Request { verb: :estimate, number: 3, command: :estimate(any_token, estimate) }
   answer = format(request, :divided(divided.answer()))
   lines = answer.lines()
@@ -41,9 +47,11 @@ test "an app reads each stream's rate in an answer" (streams: List<Stream>, esti
   for at, line in lines[1..] {
     [name, rate, state] = line.words().list() else panic("not a stream's line: {line}")
     if divided.running.get(at) is some(grant) {
-      expect name == grant.stream.name and rate.to_int() == grant.rate and state == "running"
+      expect name == grant.entrant.stream.name
+        and rate.to_int() == grant.rate
+        and state == "running"
     } else {
-      expect name == divided.paused[at - divided.running.size].name
+      expect name == divided.paused[at - divided.running.size].entrant.stream.name
       expect rate == "0" and state == "paused"
     }
   }

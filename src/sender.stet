@@ -5,6 +5,7 @@
 // since they come from different parts of an app.
 import ./answer { Answer, total_of }
 import ./division { Division }
+import ./holding { Entrant }
 import ./stream { Name, Rate, Stream }
 import ./stream_table { StreamTable }
 
@@ -36,37 +37,47 @@ pub type Sender {
   claim if @last_estimate is some(last) { total_of(@streams.answered()) <= last.estimate }
   claim has_distinct_names(@streams.current())
 
-spec fn has_distinct_names(streams: [Stream]) -> Bool {
-  every i in 0..streams.size {
-    every j in 0..i { streams[i].name != streams[j].name }
-  }
+spec fn has_distinct_names(entrants: [Entrant]) -> Bool {
+  entrants.all_distinct(entrant => entrant.stream.name)
 }
 
 // `after` has the stream that was registered and not the one that was removed, and all the others
-// are as they were. A name that's registered again keeps its place, and a new one goes last.
-spec fn is_applied(change: Change, before: [Stream], after: [Stream]) -> Bool {
+// are as they were. A name that's registered again keeps its place and what its last answer gave
+// it. A new one goes last, and has had no answer.
+spec fn is_applied(change: Change, before: [Entrant], after: [Entrant]) -> Bool {
   match change {
-    :register(stream) => after.has(stream)
-      and without(after, stream.name) == without(before, stream.name)
-      and after.find(stream)
-        == (before.find_where(other => other.name == stream.name) else before.size)
+    :register(stream) => {
+      at = before.find_where(other => other.stream.name == stream.name) else before.size
+      last = if at < before.size { before[at].last } else { none }
+      after.find(Entrant { stream, last }) == at
+        and without(after, stream.name) == without(before, stream.name)
+    }
     :remove(name) => after == without(before, name)
   }
 }
 
-spec fn without(streams: [Stream], name: Str) -> [Stream] {
-  streams.filter(stream => stream.name != name)
+spec fn without(entrants: [Entrant], name: Str) -> [Entrant] {
+  entrants.filter(entrant => entrant.stream.name != name)
+}
+
+// Each stream is as it was, and now remembers an outcome that kept its hold.
+spec fn keeps_holds(before: [Entrant], after: [Entrant]) -> Bool {
+  after.size == before.size and every at, entrant in before {
+    after[at].stream == entrant.stream
+      and after[at].last is some(outcome)
+      and entrant.keeps_its_hold(outcome)
+  }
 }
 
 // The change registers a name that the sender doesn't have.
 spec fn Sender.is_added_to(self, change: Change) -> Bool {
-  change is :register(stream) and @streams.current().all(other => other.name != stream.name)
+  change is :register(stream) and @streams.current().all(other => other.stream.name != stream.name)
 }
 
 // The change registers a new name, or gives a stream more layers than it has.
 pub spec fn Sender.is_grown_by(self, change: Change) -> Bool {
   change is :register(stream) and @streams.current().all(other => {
-    other.name != stream.name or other.layers.size < stream.layers.size
+    other.stream.name != stream.name or other.stream.layers.size < stream.layers.size
   })
 }
 
@@ -118,9 +129,13 @@ pub spec fn Sender.follows_estimate(
     and kept.estimate == estimate
     and answer.estimate == estimate
     and answer.lines == @streams.answered()
-    and @streams.current() == before.streams.current()
     and @last_change == before.last_change
-    and if is_new { before.is_divided_by(answer, estimate) } else { self == before }
+    and if is_new {
+      before.is_divided_by(answer, estimate)
+        and keeps_holds(before.streams.current(), @streams.current())
+    } else {
+      self == before
+    }
 }
 
 pub fn Sender.new() -> Sender {
@@ -174,7 +189,7 @@ pub fn Sender.apply(edit self, number: Size, change: Change, may_grow: Bool) fai
 fn register(edit streams: StreamTable, stream: Stream, may_grow: Bool) fails Refusal {
   proof replacing_keeps_others(streams.current(), stream)
   if streams.get(stream.name) is some(known) {
-    if stream.layers.size > known.layers.size and not may_grow { fail :out_of_memory }
+    if stream.layers.size > known.stream.layers.size and not may_grow { fail :out_of_memory }
     streams.replace(stream)
     return
   }
@@ -184,10 +199,11 @@ fn register(edit streams: StreamTable, stream: Stream, may_grow: Bool) fails Ref
   streams.add(stream)
 }
 
-proof fn replacing_keeps_others(streams: [Stream], stream: Stream) {
-  claim if streams.find_where(other => other.name == stream.name) is some(at) {
-    without(streams[..at] + [stream] + streams[at + 1..], stream.name)
-      == without(streams, stream.name)
+proof fn replacing_keeps_others(entrants: [Entrant], stream: Stream) {
+  claim if entrants.find_where(other => other.stream.name == stream.name) is some(at) {
+    replacement = Entrant { stream, last: entrants[at].last }
+    without(entrants[..at] + [replacement] + entrants[at + 1..], stream.name)
+      == without(entrants, stream.name)
   }
 }
 
@@ -197,8 +213,8 @@ pub fn Sender.divide(edit self, number: Size, estimate: Rate) -> Response fails 
     succeeds
       and result.division is some(made)
       and result.answer == made.answer()
-      and is_permutation(made.streams(), @streams.current())
-      and made.paused.is_empty() == (@streams.current().sum(stream => stream.minimum) <= estimate)
+      and is_permutation(made.entrants(), (old @streams).current())
+      and division.pauses_only_when_short((old @streams).current(), made.paused, estimate)
   } else {
     self == old self
   }
@@ -210,7 +226,7 @@ pub fn Sender.divide(edit self, number: Size, estimate: Rate) -> Response fails 
       and result.answer.lines == @streams.answered()
   }
 
-  claim @streams.current() == (old @streams).current() and @last_change == old @last_change
+  claim @streams.streams() == (old @streams).streams() and @last_change == old @last_change
 
   // `service.handle` passes this one on to the reply.
   claim if (old self).refusal_of_estimate(number, estimate) is some(refusal) {

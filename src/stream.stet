@@ -5,6 +5,7 @@ pub const max_priority = 255
 pub const max_weight = 1000
 pub const max_name_size = 64
 pub const max_layers = 8
+pub const max_hold = 1000
 
 // Bits per second.
 pub type Rate = Int where 0 <= it <= max_rate
@@ -13,6 +14,9 @@ pub type Rate = Int where 0 <= it <= max_rate
 pub type Priority = Int where 0 <= it <= max_priority
 
 pub type Weight = Int where 1 <= it <= max_weight
+
+// How many answers in a row hold a stream before it rises.
+pub type Hold = u16 where it <= max_hold
 
 // A name is one plain word, so it can't be mistaken for anything else in a reply or the log.
 pub type Name = Text
@@ -28,6 +32,7 @@ pub data Stream {
   maximum: Rate,
   weight: Weight,
   layers: Layers = [],
+  hold: Hold = 0,
 } where minimum <= maximum and spans(layers, minimum, maximum)
 
 pub fn Stream.is_plain(self) -> Bool { @layers.is_empty() }

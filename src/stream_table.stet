@@ -3,10 +3,11 @@
 // A stream's row has room for both from the moment that it's registered. So only a new name or more
 // layers take more memory, and an estimate never does.
 import ./answer { Line, Outcome }
-import ./stream { Layers, Name, Rate, Stream, max_weight }
+import ./holding { Entrant }
+import ./stream { Hold, Layers, Name, Rate, Stream, max_weight }
 
 // A stream without its name. There can be millions, so the small numbers are narrow and come first.
-data Terms { priority: u8, weight: u16, minimum: Rate, maximum: Rate, layers: Layers }
+data Terms { priority: u8, weight: u16, hold: Hold, minimum: Rate, maximum: Rate, layers: Layers }
   where 1 <= weight <= max_weight and minimum <= maximum and stream.spans(layers, minimum, maximum)
 
 // `place` is the position of the stream's line in the answer.
@@ -24,13 +25,14 @@ pub type StreamTable { rows: List<Row> }
   claim every row in @rows { row.current is not none or row.answered is not none }
 
 fn Terms.of(stream: Stream) -> Terms {
-  Stream { name: _, priority, minimum, maximum, weight, layers } = stream
-  Terms { priority: u8(priority), weight: u16(weight), minimum, maximum, layers }
+  Stream { name: _, priority, minimum, maximum, weight, layers, hold } = stream
+  Terms { priority: u8(priority), weight: u16(weight), hold, minimum, maximum, layers }
 }
 
-fn named(name: Name, terms: Terms?) -> Stream? {
-  Terms { priority, weight, minimum, maximum, layers } = try terms
-  Stream { name, priority, minimum, maximum, weight, layers }
+fn Row.entrant(self) -> Entrant? {
+  Terms { priority, weight, hold, minimum, maximum, layers } = try @current
+  stream = Stream { name: @name, priority, minimum, maximum, weight, layers, hold }
+  Entrant { stream, last: @answered?.outcome }
 }
 
 fn Row.placed_line(self) -> PlacedLine? {
@@ -45,7 +47,7 @@ fn in_order(take placed: List<PlacedLine>) -> List<Line> {
 
 fn Row.is_current(self, name: Str) -> Bool { @current is not none and @name == name }
 
-spec fn current_in(rows: [Row]) -> [Stream] { rows.filter_map(row => named(row.name, row.current)) }
+spec fn current_in(rows: [Row]) -> [Entrant] { rows.filter_map(row => row.entrant()) }
 
 spec fn answered_in(rows: [Row]) -> [PlacedLine] { rows.filter_map(row => row.placed_line()) }
 
@@ -59,9 +61,9 @@ proof fn splits_at(rows: [Row], at: Int) {
 
 pub fn StreamTable.new() -> StreamTable { StreamTable { rows: [] } }
 
-pub fn StreamTable.current(self) -> List<Stream> {
-  @rows.filter_map(row => named(row.name, row.current))
-}
+pub fn StreamTable.current(self) -> List<Entrant> { @rows.filter_map(row => row.entrant()) }
+
+pub spec fn StreamTable.streams(self) -> [Stream] { @current().map(entrant => entrant.stream) }
 
 // The lines of the last answer.
 pub fn StreamTable.answered(self) -> List<Line> {
@@ -78,9 +80,10 @@ fn StreamTable.find(self, name: Str) -> Size? {
   claim if result is some(at) {
     at < @rows.size
       and @rows[at].is_current(name)
-      and @current().find_where(stream => stream.name == name) == current_in(@rows[..at]).size
+      and @current().find_where(entrant => entrant.stream.name == name)
+        == current_in(@rows[..at]).size
   } else {
-    @current().all(stream => stream.name != name)
+    @current().all(entrant => entrant.stream.name != name)
   }
 
   at = try @rows.find_where(row => row.is_current(name))
@@ -88,26 +91,27 @@ fn StreamTable.find(self, name: Str) -> Size? {
   at
 }
 
-pub fn StreamTable.get(self, name: Str) -> Stream? {
-  claim result == @current().first_where(stream => stream.name == name)
+pub fn StreamTable.get(self, name: Str) -> Entrant? {
+  claim result == @current().first_where(entrant => entrant.stream.name == name)
 
   at = try @find(name)
   proof splits_at(@rows, at)
-  named(@rows[at].name, @rows[at].current)
+  @rows[at].entrant()
 }
 
 pub fn StreamTable.add(edit self, stream: Stream) {
-  claim @current() == (old self).current() + [stream]
+  claim @current() == (old self).current() + [Entrant { stream, last: none }]
   claim @answered() == (old self).answered()
 
   @rows.push(Row { name: stream.name, current: Terms.of(stream), answered: none })
 }
 
+// The stream keeps what its last answer gave it.
 pub fn StreamTable.replace(edit self, stream: Stream) {
-  proved require @current().any(other => other.name == stream.name)
+  proved require @current().any(other => other.stream.name == stream.name)
   spec before = (old self).current()
-  claim before.find_where(other => other.name == stream.name) is some(at)
-    and @current() == before[..at] + [stream] + before[at + 1..]
+  claim before.find_where(other => other.stream.name == stream.name) is some(at)
+    and @current() == before[..at] + [Entrant { stream, last: before[at].last }] + before[at + 1..]
   claim @answered() == (old self).answered()
 
   at = @find(stream.name) else panic("only a stream that's there is replaced")
@@ -119,7 +123,7 @@ pub fn StreamTable.replace(edit self, stream: Stream) {
 // A stream that the last answer had keeps its row until the next one.
 pub fn StreamTable.remove(edit self, name: Str) {
   spec before = (old self).current()
-  claim if before.find_where(other => other.name == name) is some(at) {
+  claim if before.find_where(other => other.stream.name == name) is some(at) {
     @current() == before[..at] + before[at + 1..]
   } else {
     self == old self
@@ -141,9 +145,16 @@ pub fn StreamTable.remove(edit self, name: Str) {
 
 // The answer has a line for each current stream.
 pub fn StreamTable.record(edit self, lines: [Line]) {
-  proved require is_permutation(lines.map(line => line.name), @current().map(stream => stream.name))
-  proved require @current().all_distinct(stream => stream.name)
-  claim @current() == (old self).current() and @answered() == lines
+  proved require is_permutation(
+    lines.map(line => line.name),
+    @current().map(entrant => entrant.stream.name),
+  )
+  proved require @current().all_distinct(entrant => entrant.stream.name)
+  claim @answered() == lines
+  claim @streams() == (old self).streams()
+  claim every entrant in @current() {
+    entrant.last is some(outcome) and lines.has(Line { name: entrant.stream.name, outcome })
+  }
 
   var places = Map<Str, Size>()
   for place, line in lines { places[line.name] = place }
