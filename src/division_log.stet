@@ -22,11 +22,21 @@ pub fn record(key: SenderKey, number: Size, division: Division) {
   ]
   Log.record(LogRecord.new("divided", level: :info, fields, max_text_bytes: max_field_size))
 
+  // Any streams that are held paused have the same priority, since none is held below another.
+  held_priority = division.paused.first_where(pause => pause.is_held)?.entrant.stream.priority
   for pause in division.paused {
     stream = pause.entrant.stream
+    reason: LogLine = if pause.is_held {
+      "held paused"
+    } else if held_priority is some(priority) and priority > stream.priority {
+      "paused below a held stream"
+    } else {
+      "paused for lack of capacity"
+    }
+
     logging.log(
       :warn,
-      "paused for lack of capacity",
+      reason,
       fields: [("sender", "{sender}"), ("stream", "{stream.name}")],
       numbers: [
         ("number", number),

@@ -350,6 +350,7 @@ test "streams that are changed or removed when memory is short are divided as th
 
 const audio = "audio 2 32000 64000 1"
 const screen = "screen 1 300000 4000000 3"
+const plain_camera = "camera 1 150000 1500000 1"
 const layered_terms = "1 150000 1500000 1 layers=150000,500000,1500000"
 const layered_camera = "camera {layered_terms}"
 
@@ -399,6 +400,122 @@ test "four cameras get the layers that fit, and a lower priority gets what they 
   })
 }
 
+test "a paused screen is held twice, and the camera has its room meanwhile" {
+  with_server(() => {
+    var app = App([audio, plain_camera, "{screen} hold=2"])
+    all_running = "audio 50000 running, camera 150000 running, screen 300000 running"
+    expect app.estimate(500000) == all_running
+    expect app.estimate(400000) == "audio 64000 running, camera 336000 running, screen 0 paused"
+    for _ in 0..2 {
+      expect app.estimate(500000)
+        == "audio 64000 running, camera 436000 running, screen 0 paused held"
+    }
+
+    expect app.estimate(500000) == all_running
+  })
+}
+
+test "only new estimates count toward a hold, and one that doesn't hold the stream ends its run" {
+  with_server(() => {
+    token = App(["{screen} hold=2"]).token
+    expect send("estimate 1 {token} 100000") == "ok estimate 1 100000\nscreen 0 paused\n"
+    for _ in 0..3 {
+      expect send("estimate 2 {token} 400000") == "ok estimate 2 400000\nscreen 0 paused held\n"
+    }
+
+    expect send("estimate 1 {token} 100000") == "error estimate 1 stale\n"
+    expect send("estimate 3 {token} 400000") == "ok estimate 3 400000\nscreen 0 paused held\n"
+    expect send("estimate 4 {token} 299999") == "ok estimate 4 299999\nscreen 0 paused\n"
+    expect send("estimate 5 {token} 400000") == "ok estimate 5 400000\nscreen 0 paused held\n"
+    expect send("estimate 6 {token} 400000") == "ok estimate 6 400000\nscreen 0 paused held\n"
+    for _ in 0..2 {
+      expect send("estimate 7 {token} 400000") == "ok estimate 7 400000\nscreen 400000 running\n"
+    }
+  })
+}
+
+test "a layered camera falls at once, and after its hold rises as far as it can" {
+  with_server(() => {
+    var app = App(["{layered_camera} hold=1"])
+    path = [
+      (200000, "150000 running"),
+      (600000, "150000 running held"),
+      (2000000, "1500000 running"),
+      (1499999, "500000 running"),
+      (2000000, "500000 running held"),
+      (149999, "0 paused"),
+      (2000000, "0 paused held"),
+      (2000000, "1500000 running"),
+    ]
+    for (estimate, outcome) in path { expect app.estimate(estimate) == "camera {outcome}" }
+  })
+}
+
+test "registering a stream again keeps its run of held answers, and removing it forgets them" {
+  with_server(() => {
+    var app = App(["{layered_camera} hold=2"])
+    heavier = "camera 1 150000 1500000 5 layers=150000,500000,1500000 hold=2"
+    expect app.estimate(200000) == "camera 150000 running"
+    expect app.estimate(600000) == "camera 150000 running held"
+    app.change("register", heavier)
+    expect app.estimate(600000) == "camera 150000 running held"
+    expect app.estimate(600000) == "camera 500000 running"
+    expect app.estimate(2000000) == "camera 500000 running held"
+    app.change("remove", "camera")
+    app.change("register", heavier)
+    expect app.estimate(2000000) == "camera 1500000 running"
+    app.change("register", plain_camera)
+    expect app.estimate(600000) == "camera 600000 running"
+  })
+}
+
+test "a stream that's given a hold while it's paused waits, until its hold is lowered" {
+  with_server(() => {
+    var app = App([screen])
+    expect app.estimate(0) == "screen 0 paused"
+    app.change("register", "{screen} hold=5")
+    for _ in 0..3 { expect app.estimate(400000) == "screen 0 paused held" }
+    app.change("register", "{screen} hold=2")
+    expect app.estimate(400000) == "screen 400000 running"
+  })
+}
+
+test "the longest hold lasts for 1000 answers" {
+  with_server(() => {
+    var app = App(["{layered_camera} hold=1000"])
+    expect app.estimate(200000) == "camera 150000 running"
+    for _ in 0..1000 { expect app.estimate(600000) == "camera 150000 running held" }
+    expect app.estimate(600000) == "camera 500000 running"
+  })
+}
+
+test "a stream below a held one waits for it, and then for its own hold, though memory is short" {
+  with_server(() => {
+    var app = App(["{screen} hold=1", "file 0 1000 50000 1 hold=1"])
+    run_short_of_memory()
+    expect app.estimate(0) == "screen 0 paused, file 0 paused"
+    expect app.estimate(5000000) == "screen 0 paused held, file 0 paused"
+    expect app.estimate(5000000) == "screen 4000000 running, file 0 paused held"
+    expect app.estimate(5000000) == "screen 4000000 running, file 50000 running"
+  })
+}
+
+test "the log doesn't blame capacity for a held stream, or for one that's below it" {
+  with_server(() => {
+    var app = App(["large 1 900 900 1", "small 1 10 20 1 hold=1", "file 0 5 9 1"])
+    _ = app.estimate(0)
+    since = checkpoint()
+    _ = app.estimate(100)
+    sender = "sender=\"127.0.0.1/{app.token.first_bytes(8)}\""
+    numbers = "number=5 estimate=100"
+    expect since.log_lines()[1..] == [
+      "warn: paused for lack of capacity {sender} stream=\"large\" {numbers} priority=1 minimum=900",
+      "warn: held paused {sender} stream=\"small\" {numbers} priority=1 minimum=10",
+      "warn: paused below a held stream {sender} stream=\"file\" {numbers} priority=0 minimum=5",
+    ]
+  })
+}
+
 test "a registration with a wrong ending is refused, and changes nothing" {
   with_server(() => {
     var app = App([])
@@ -413,14 +530,21 @@ test "a registration with a wrong ending is refused, and changes nothing" {
       "layers=10,+50,90",
       "layers=10,90 layers=10,90",
       "layers=10, 90",
+      "hold=1001",
+      "hold=-1",
+      "hold=",
+      "hold=65536",
+      "hold=1 hold=1",
+      "hold=0 layers=10,90 hold=0",
       "wait=1",
+      "hold=1 wait=1",
     ]
     for ending in bad_endings {
       expect send("register 1 {app.token} x 1 10 90 1 {ending}") == "error register 1 bad_request\n"
     }
 
     expect send("estimate 0 {app.token} 89") == "ok estimate 0 89\n"
-    app.change("register", "x 1 10 90 1 layers=10,20,30,40,50,60,70,90")
+    app.change("register", "x 1 10 90 1 hold=1000 layers=10,20,30,40,50,60,70,90")
     app.change("register", "y 1 0 0 1 layers=0")
     expect app.estimate(89) == "x 70 running, y 0 running"
   })

@@ -11,6 +11,7 @@ with Senders = Registry.new()
 type Name = audio | camera | screen | slides | chat
 type Priority = Int where 0 <= it <= 2
 type Small = Int where 0 <= it <= 12
+type Hold = Int where 0 <= it <= 3
 type Estimate = Int where 0 <= it <= 60
 type Weight = Int where 1 <= it <= 1000
 
@@ -22,6 +23,7 @@ data Stream {
   room: Small,
   weight: Weight,
   offsets: [Small; 6]?,
+  hold: Hold?,
 }
 
 fn Stream.layers(self) -> List<Int> {
@@ -44,12 +46,27 @@ fn Stream.words(self) -> Text {
     words.add(" layers={@layers().map(rate => "{rate}").join(",")}")
   }
 
+  if @hold is some(hold) { words.add(" hold={hold}") }
   words
 }
 
 type Ask = register(Stream) | remove(Name) | estimate(Estimate) | close
 
 data Numbered { number: Int, ask: Ask }
+
+// What one answer said of one stream. `rate` is none if it was paused.
+data Said { name: Name, rate: Int?, is_held: Bool }
+
+fn Said.line(self) -> Text {
+  state = if @rate is some(rate) { "{rate} running" } else { "0 paused" }
+  "{@name.name} {state}{if @is_held { " held" } else { "" }}\n"
+}
+
+// `past` is all that answers have said of the stream since it was last removed.
+fn Stream.has_waited(self, past: [Said]) -> Bool {
+  hold = @hold else 0
+  past.size >= hold and past.last_items(hold).all(said => said.is_held)
+}
 
 data ModelSender {
   token: Text,
@@ -59,6 +76,7 @@ data ModelSender {
   last_change: Numbered? = none,
   last_estimate: Numbered? = none,
   last_answer: Text = "",
+  history: List<Said> = [],
 }
 
 fn Ask.verb(self) -> Str {
@@ -81,14 +99,18 @@ fn Numbered.datagram(self, token: Str) -> Text {
   "{@ask.verb()} {@number} {token} {arguments}"
 }
 
-// The lines that follow the first in an answer.
-fn divided(streams: [Stream], estimate: Int) -> Text {
-  var running = List<Stream>(), paused = List<Stream>(), left = estimate
+// What an answer says of each stream, in the order of its lines.
+fn divided(streams: [Stream], history: [Said], estimate: Int) -> List<Said> {
+  var running = List<Stream>(), paused = List<Said>(), left = estimate
   for priority in [2, 1, 0] {
     is_outranked = not paused.is_empty()
     for stream in streams.filter(stream => stream.priority == priority) {
+      past = history.filter(said => said.name == stream.name)
+      is_rise = past.last() is some(last) and last.rate is none
       if is_outranked or stream.minimum > left {
-        paused.push(stream)
+        paused.push(Said { name: stream.name, rate: none, is_held: false })
+      } else if is_rise and not stream.has_waited(past) {
+        paused.push(Said { name: stream.name, rate: none, is_held: true })
       } else {
         running.push(stream)
         left -= stream.minimum
@@ -97,7 +119,7 @@ fn divided(streams: [Stream], estimate: Int) -> Text {
   }
 
   var rates = running.map(stream => Int(stream.minimum))
-  var stopped = Set<Int>()
+  var stopped = Set<Int>(), held = Set<Int>()
   loop {
     steps = List
       .filled_by(running.size, at => at)
@@ -106,18 +128,25 @@ fn divided(streams: [Stream], estimate: Int) -> Text {
     (next, rate) = steps.min_by(
       ((at, to)) => (-running[at].priority, (1000 * to).ceil_div(running[at].weight), at)
     ) else break
+    past = history.filter(said => said.name == running[next].name)
+    is_rise =
+      running[next].offsets is not none and past.last() is some(last) and rate > (last.rate else 0)
     if rate - rates[next] > left {
       stopped.add(next)
+    } else if is_rise and not running[next].has_waited(past) {
+      stopped.add(next)
+      held.add(next)
     } else {
       left -= rate - rates[next]
       rates[next] = rate
     }
   }
 
-  var lines = ""
-  for at, stream in running { lines.add("{stream.name.name} {rates[at]} running\n") }
-  for stream in paused { lines.add("{stream.name.name} 0 paused\n") }
-  lines
+  List.filled_by(running.size, at => Said {
+    name: running[at].name,
+    rate: rates[at],
+    is_held: held.has(at),
+  }) + paused
 }
 
 fn ModelSender.reply(edit self, request: Numbered, is_owner: Bool, may_grow: Bool) -> Text {
@@ -152,8 +181,15 @@ fn ModelSender.carry_out(edit self, request: Numbered) {
       some(at) => @streams[at] = stream
       none => @streams.push(stream)
     }
-    :remove(name) => @streams.retain(stream => stream.name != name)
-    :estimate(estimate) => @last_answer = divided(@streams, estimate)
+    :remove(name) => {
+      @streams.retain(stream => stream.name != name)
+      @history.retain(said => said.name != name)
+    }
+    :estimate(estimate) => {
+      answer = divided(@streams, @history, estimate)
+      @last_answer = answer.map(said => said.line()).join("")
+      @history.append(answer)
+    }
     :close => {}
   }
 
@@ -187,6 +223,21 @@ test "every estimate is divided as the model divides it" (streams: List<Stream>)
   for estimate in 0..=60 {
     expect_agreement(edit sender, Numbered { number: estimate, ask: :estimate(estimate) })
   }
+}
+
+// Each estimate is sent a few times over, so that holds run out, and a change may come between.
+test "a wavering path is divided as the model divides it" (
+  streams: List<Stream>,
+  path: List<(Estimate, Hold, Ask?)>,
+) {
+  var asks = streams.map(stream => Ask.register(stream))
+  for (estimate, repeats, between) in path {
+    for _ in 0..=repeats { asks.push(:estimate(estimate)) }
+    if between is some(ask) and ask is not :close { asks.push(ask) }
+  }
+
+  var sender = open()
+  for number, ask in asks { expect_agreement(edit sender, Numbered { number, ask }) }
 }
 
 // What befalls a request. One that's `late` has an earlier number, and `copy_of` sends an earlier

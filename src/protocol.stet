@@ -2,7 +2,7 @@
 import ./answer { Answer, Line, Outcome, total_of }
 import ./registry { Token }
 import ./sender { Change, Refusal }
-import ./stream { Layers, Name, Priority, Rate, Stream, Weight }
+import ./stream { Hold, Layers, Name, Priority, Rate, Stream, Weight }
 
 pub type Verb = open | register | remove | estimate | close
 
@@ -13,6 +13,9 @@ pub data Request { verb: Verb, number: Size, command: Command? }
 
 pub type Reply = opened(Token) | done | divided(Answer) | refused(Refusal)
 
+// What a registration may end with.
+data Options { layers: Layers = [], hold: Hold = 0 }
+
 // The word is all digits, and they stand for this number.
 spec fn spells(word: [u8], number: Int) -> Bool {
   word.size > 0 and word.all(byte => '0' <= byte <= '9') and value_of_digits(word, 10) == number
@@ -21,21 +24,27 @@ spec fn spells(word: [u8], number: Int) -> Bool {
 // The words are a stream's name, priority, minimum, maximum and weight, and then its options.
 spec fn spells_stream(words: [[u8]], stream: Stream) -> Bool {
   words.size >= 5
-    and stream.hold == 0
     and words[0] == stream.name
     and spells(words[1], stream.priority)
     and spells(words[2], stream.minimum)
     and spells(words[3], stream.maximum)
     and spells(words[4], stream.weight)
-    and spells_options(words[5..], stream.layers)
+    and spells_options(words[5..], stream.layers, stream.hold)
 }
 
-spec fn spells_options(words: [[u8]], layers: [Rate]) -> Bool {
+spec fn spells_options(words: [[u8]], layers: [Rate], hold: Hold) -> Bool {
   match words {
-    [] => layers.is_empty()
-    [word] => spells_layers(word, layers)
+    [] => layers.is_empty() and hold == 0
+    [word] =>
+      (spells_layers(word, layers) and hold == 0) or (spells_hold(word, hold) and layers.is_empty())
+    [first, second] => (spells_layers(first, layers) and spells_hold(second, hold))
+      or (spells_hold(first, hold) and spells_layers(second, layers))
     else => false
   }
+}
+
+spec fn spells_hold(word: [u8], hold: Hold) -> Bool {
+  word.starts_with("hold=") and spells(word["hold=".size..], hold)
 }
 
 spec fn spells_layers(word: [u8], layers: [Rate]) -> Bool {
@@ -106,7 +115,7 @@ fn parse_stream(words: [Str]) -> Stream? {
   [name, priority, low, high, weight, ..] = words else return none
   minimum = try parse_rate(low)
   maximum = try parse_rate(high)
-  layers = try parse_options(words[5..])
+  Options { layers, hold } = try parse_options(words[5..])
   if minimum > maximum or not stream.spans(layers, minimum, maximum) { return none }
   Stream {
     name: try Name.of(name),
@@ -115,16 +124,24 @@ fn parse_stream(words: [Str]) -> Stream? {
     maximum,
     weight: try Weight.of(try parse_digits(weight)),
     layers,
+    hold,
   }
 }
 
-fn parse_options(words: [Str]) -> Layers? {
+fn parse_options(words: [Str]) -> Options? {
   match words {
-    [] => Layers.of([])
-    [word] => parse_layers(word)
+    [] => Options {}
+    [word] if word.starts_with("hold=") => Options { hold: try parse_hold(word) }
+    [word] => Options { layers: try parse_layers(word) }
+    [first, second] => {
+      (hold, layers) = if first.starts_with("hold=") { (first, second) } else { (second, first) }
+      Options { layers: try parse_layers(layers), hold: try parse_hold(hold) }
+    }
     else => none
   }
 }
+
+fn parse_hold(word: Str) -> Hold? { Hold.of(try parse_digits(try word.strip_prefix("hold="))) }
 
 fn parse_layers(word: Str) -> Layers? {
   var rates = List<Rate>()
@@ -160,7 +177,8 @@ spec fn stream_rows(lines: [Line]) -> [[[u8]]] { lines.map(line => stream_row(li
 
 spec fn stream_row(line: Line) -> [[u8]] {
   state = if line.outcome.is_paused { "paused" } else { "running" }
-  [line.name, signed_decimal(line.outcome.rate), state]
+  words: [[u8]] = [line.name, signed_decimal(line.outcome.rate), state]
+  if line.outcome.times_held > 0 { words + ["held"] } else { words }
 }
 
 pub fn format(request: Request, reply: Reply) -> Text {
@@ -185,18 +203,20 @@ fn format_streams(lines: [Line]) -> Text {
     // The text so far has a row for each stream that's done.
     invariant reads_as(text, stream_rows(lines[..at]))
 
-    state = if line.outcome.is_paused { "paused" } else { "running" }
-    proof adds_a_row(
-      text,
-      stream_rows(lines[..at]),
-      line.name,
-      signed_decimal(line.outcome.rate),
-      state,
-    )
-    text.add("{line.name} {line.outcome.rate} {state}\n")
+    words = format_line(line)
+    proof adds_a_row(text, stream_rows(lines[..at]), words)
+    text.add("{words}\n")
   }
 
   text
+}
+
+fn format_line(line: Line) -> Text {
+  claim result.parts(' ') == stream_row(line) and not result.has('\n')
+
+  Outcome { rate, is_paused, times_held } = line.outcome
+  state = if is_paused { "paused" } else { "running" }
+  if times_held > 0 { "{line.name} {rate} {state} held" } else { "{line.name} {rate} {state}" }
 }
 
 // The number in a row's second word.
@@ -219,14 +239,13 @@ proof fn rates_read_back(lines: [Line]) {
   if lines.last() is some(last) { rates_read_back(lines[..lines.size - 1]) }
 }
 
-proof fn adds_a_row(text: [u8], rows: [[[u8]]], name: [u8], rate: [u8], state: [u8]) {
+proof fn adds_a_row(text: [u8], rows: [[[u8]]], line: [u8]) {
   require reads_as(text, rows), text.is_empty() or text.last() == '\n'
-  require is_word(name), is_word(rate), is_word(state)
-  claim reads_as(text + name + " " + rate + " " + state + "\n", rows + [[name, rate, state]])
+  require not line.has('\n')
+  claim reads_as(text + line + "\n", rows + [line.parts(' ')])
 
-  line = name + " " + rate + " " + state
-  prove line.parts(' ') == [name, rate, state]
-  prove reads_as(line + "\n", [[name, rate, state]])
+  prove reads_as(line + "\n", [line.parts(' ')])
+
   if not text.is_empty() {
     parts_join(text[..text.size - 1], '\n', [])
     parts_join(text[..text.size - 1], '\n', line + "\n")

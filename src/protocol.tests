@@ -6,16 +6,18 @@ const any_token: Token = "0123456789abcdef0123456789abcdef"
 fn command_in(text: Str) -> Command? { parse(text)?.command }
 
 test "a registration is read as it was written" (number: Size, stream: Stream) {
-  Stream { name, priority, minimum, maximum, weight, layers, hold: _ } = stream
-  options = if layers.is_empty() { "" } else { "layers={layers.map(rate => "{rate}").join(",")}" }
-  expect parse(
-    "register {number} {any_token} {name} {priority} {minimum} {maximum} {weight} {options}"
-  )
-    == Request {
-      verb: :register,
-      number,
-      command: :change(any_token, :register(Stream { ..stream, hold: 0 })),
-    }
+  Stream { name, priority, minimum, maximum, weight, layers, hold } = stream
+  layers_word = if layers.is_empty() {
+    ""
+  } else {
+    "layers={layers.map(rate => "{rate}").join(",")}"
+  }
+
+  terms = "{name} {priority} {minimum} {maximum} {weight}"
+  expected = Request { verb: :register, number, command: :change(any_token, :register(stream)) }
+  expect parse("register {number} {any_token} {terms} {layers_word} hold={hold}") == expected
+  expect parse("register {number} {any_token} {terms} hold={hold} {layers_word}") == expected
+  expect (parse("register {number} {any_token} {terms} {layers_word}") == expected) == (hold == 0)
 }
 
 // The claims take their limits from the types, so these are README.md's.
@@ -26,6 +28,8 @@ test "the largest and smallest values are accepted" {
   expect command_in("register 0 {any_token} a 0 0 0 1") is not none
   expect command_in("register 0 {any_token} a 0 0 0 1 layers=0") is not none
   expect command_in("register 0 {any_token} a 0 0 {rate} 1 layers=0,1,2,3,4,5,6,{rate}") is not none
+  expect command_in("register 0 {any_token} a 0 0 0 1 hold=0") is not none
+  expect command_in("register 0 {any_token} a 0 0 0 1 hold=1000") is not none
   expect command_in("estimate 0 {any_token} {rate}") == :estimate(any_token, rate)
   expect parse("open {1 << 56}")?.number == 1 << 56
   expect parse("open {(1 << 56) + 1}") is none

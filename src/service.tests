@@ -89,7 +89,7 @@ fn Step.datagram(self, number: Int, token: Token, names: [Text]) -> Text {
     :register(size, minimum) => "register {number} {token} {"a".repeat(size)} 0 {minimum} 20 1"
     :add_layers(pick, count) => {
       layers = List.filled_by(count, at => "{at + 1}").join(",")
-      "register {number} {token} {names[pick % names.size]} 0 1 {count} 1 layers={layers}"
+      "register {number} {token} {names[pick % names.size]} 0 1 {count} 1 layers={layers} hold=1"
     }
     :remove(pick) => "remove {number} {token} {names[pick % names.size]}"
     :estimate(estimate) => "estimate {number} {token} {estimate}"
@@ -159,7 +159,10 @@ fn keep_changing(token: Token) {
     pause()
     name = sim.one_of(["audio", "camera", "screen"])
     minimum = Sim.below(400)
-    stream = "{name} {Sim.below(2)} {minimum} {minimum + Sim.below(600)} {1 + Sim.below(5)}"
+    maximum = minimum + Sim.below(600)
+    layers = if maximum > minimum and Sim.below(2) == 0 { "layers={minimum},{maximum}" } else { "" }
+    terms = "{Sim.below(2)} {minimum} {maximum} {1 + Sim.below(5)}"
+    stream = "{name} {terms} {layers} hold={Sim.below(3)}"
     request = if Sim.below(4) == 0 {
       "remove {number} {token} {name}"
     } else {
