@@ -2,7 +2,7 @@
 import ./answer { Answer, Line }
 import ./holding { Entrant }
 import ./layering { Allocation }
-import ./stream { Rate }
+import ./stream { Rate, Stream }
 
 // `is_held` means that the stream would have resumed but for its hold.
 pub data Pause { entrant: Entrant, is_held: Bool }
@@ -102,17 +102,18 @@ pub spec fn pauses_only_when_short(entrants: [Entrant], paused: [Pause], estimat
 }
 
 // Among streams of one priority, the earlier in `entrants` is the first to get its minimum.
-pub fn divide(entrants: [Entrant], estimate: Rate) -> Division {
+pub fn divide(take entrants: List<Entrant>, estimate: Rate) -> Division {
   claim result.estimate == estimate
-  claim is_permutation(result.entrants(), entrants)
-  claim pauses_only_when_short(entrants, result.paused, estimate)
+  claim is_permutation(result.entrants(), old entrants)
+  claim pauses_only_when_short(old entrants, result.paused, estimate)
 
-  (admitted, paused) = admit(entrants.sorted_by(entrant => -entrant.stream.priority), estimate)
+  entrants.sort_by_int(entrant => -entrant.stream.priority)
+  (admitted, paused) = admit(entrants, estimate)
   Division { estimate, running: layering.allocate(admitted, estimate), paused }
 }
 
 // Returns the streams that run and those that are paused.
-fn admit(ranked: [Entrant], estimate: Rate) -> (List<Entrant>, List<Pause>) {
+fn admit(take ranked: List<Entrant>, estimate: Rate) -> (List<Entrant>, List<Pause>) {
   proved require every i in 0..ranked.size {
     every j in i..ranked.size { ranked[i].stream.priority >= ranked[j].stream.priority }
   }
@@ -124,20 +125,20 @@ fn admit(ranked: [Entrant], estimate: Rate) -> (List<Entrant>, List<Pause>) {
   claim resumes_after_holds(result.0, result.1)
 
   var admitted = List<Entrant>(), paused = List<Pause>(), unreserved = estimate
-  for at, entrant in ranked {
-    invariant is_permutation(admitted + paused.map(pause => pause.entrant), ranked[..at])
+  for at, entrant in take ranked {
+    invariant is_permutation(admitted + paused.map(pause => pause.entrant), (old ranked)[..at])
     invariant minimums(admitted) + unreserved == estimate
-    invariant pauses_only_when_short(ranked[..at], paused, estimate)
+    invariant pauses_only_when_short((old ranked)[..at], paused, estimate)
     invariant every other in paused { not is_below(paused[0], other) }
 
-    stream = entrant.stream
-    is_outranked = paused.first() is some(first) and first.entrant.stream.priority > stream.priority
-    if is_outranked or stream.minimum > unreserved {
+    Stream { priority, minimum, .. } = entrant.stream
+    is_outranked = paused.first() is some(first) and first.entrant.stream.priority > priority
+    if is_outranked or minimum > unreserved {
       paused.push(Pause { entrant, is_held: false })
     } else if entrant.waits_to_resume() {
       paused.push(Pause { entrant, is_held: true })
     } else {
-      unreserved -= stream.minimum
+      unreserved -= minimum
       admitted.push(entrant)
     }
   }

@@ -1,5 +1,5 @@
 import ./answer { Outcome }
-import ./stream { Name, Priority, Stream }
+import ./stream { Name, Priority }
 
 fn stream(name: Name, priority: Priority, minimum: Rate, maximum: Rate) -> Stream {
   Stream { name, priority, minimum, maximum, weight: 1 }

@@ -114,7 +114,7 @@ fn Allocation.as_plain(self) -> PlainStream {
 }
 
 // Returns an allocation for each stream, in the same order.
-pub fn allocate(entrants: [Entrant], estimate: Rate) -> List<Allocation> {
+pub fn allocate(take entrants: List<Entrant>, estimate: Rate) -> List<Allocation> {
   require entrants.sum(entrant => entrant.stream.minimum) <= estimate
   claim result.map(allocation => allocation.entrant) == entrants
   claim result.sum(allocation => allocation.rate) <= estimate
@@ -126,11 +126,11 @@ pub fn allocate(entrants: [Entrant], estimate: Rate) -> List<Allocation> {
   claim leaves_nothing_usable(result, estimate)
   claim is_fair(result, estimate)
 
-  var allocations =
-    entrants.map(entrant => Allocation { entrant, rate: entrant.stream.minimum, is_held: false })
-  for step in steps_in_order(entrants) {
+  steps = steps_in_order(entrants)
+  var allocations = at_minimums(entrants)
+  for step in steps {
     if allocations[step.at].rate != step.from or not fits(allocations, step, estimate) { continue }
-    if entrants[step.at].waits_for_layer(step.to) {
+    if allocations[step.at].entrant.waits_for_layer(step.to) {
       allocations[step.at].is_held = true
     } else {
       allocations[step.at].rate = step.to
@@ -139,6 +139,16 @@ pub fn allocate(entrants: [Entrant], estimate: Rate) -> List<Allocation> {
 
   grants = sharing.share(allocations.map(allocation => allocation.as_plain()), estimate)
   for at, grant in grants { allocations[at].rate = grant.rate }
+  allocations
+}
+
+fn at_minimums(take entrants: List<Entrant>) -> List<Allocation> {
+  var allocations = List<Allocation>()
+  allocations.reserve(entrants.size)
+  for entrant in take entrants {
+    allocations.push(Allocation { rate: entrant.stream.minimum, entrant, is_held: false })
+  }
+
   allocations
 }
 
@@ -165,5 +175,9 @@ fn fits(allocations: [Allocation], step: Step, estimate: Rate) -> Bool {
 }
 
 fn total_at(allocations: [Allocation], level: Level) -> i128 {
-  allocations.sum(allocation => i128(sharing.rate_at(allocation.as_plain(), level)))
+  allocations.sum(allocation => i128(allocation.rate_at(level)))
+}
+
+fn Allocation.rate_at(self, level: Level) -> Rate {
+  if @entrant.stream.is_plain() { sharing.rate_at(@as_plain(), level) } else { @rate }
 }

@@ -203,20 +203,27 @@ fn format_streams(lines: [Line]) -> Text {
     // The text so far has a row for each stream that's done.
     invariant reads_as(text, stream_rows(lines[..at]))
 
-    words = format_line(line)
-    proof adds_a_row(text, stream_rows(lines[..at]), words)
-    text.add("{words}\n")
+    proof adds_a_row(text, stream_rows(lines[..at]), text_of(line))
+    add_line(edit text, line)
   }
 
   text
 }
 
-fn format_line(line: Line) -> Text {
+spec fn text_of(line: Line) -> [u8] {
   claim result.parts(' ') == stream_row(line) and not result.has('\n')
 
+  state = if line.outcome.is_paused { "paused" } else { "running" }
+  words = line.name.bytes + " " + signed_decimal(line.outcome.rate) + " " + state
+  if line.outcome.times_held > 0 { words + " " + "held" } else { words }
+}
+
+fn add_line(edit text: Text, line: Line) {
+  claim text == old text + text_of(line) + "\n"
+
   Outcome { rate, is_paused, times_held } = line.outcome
-  state = if is_paused { "paused" } else { "running" }
-  if times_held > 0 { "{line.name} {rate} {state} held" } else { "{line.name} {rate} {state}" }
+  text.add("{line.name} {rate} {if is_paused { "paused" } else { "running" }}")
+  text.add(if times_held > 0 { " held\n" } else { "\n" })
 }
 
 // The number in a row's second word.

@@ -157,6 +157,7 @@ pub fn StreamTable.record(edit self, lines: [Line]) {
   }
 
   var places = Map<Str, Size>()
+  places.reserve(lines.size)
   for place, line in lines { places[line.name] = place }
 
   @rows.retain(row => row.current is not none)
