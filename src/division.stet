@@ -57,6 +57,8 @@ pub fn Division.answer(self) -> Answer {
   running =
     @running.map(grant => line_of(grant.entrant, grant.rate, is_paused: false, grant.is_held))
   paused = @paused.map(pause => line_of(pause.entrant, 0, is_paused: true, pause.is_held))
+  prove answer.total_of(running) == @running.sum(grant => grant.rate)
+  prove answer.total_of(paused) == 0
   Answer.new(@estimate, running + paused)
 }
 

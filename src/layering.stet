@@ -4,6 +4,8 @@
 // one of `sharing`'s levels. Only the steps to a layer are tried one by one, since a plain stream
 // always takes the bits that come before them. Once the layers are settled, each layered stream is
 // like a plain one that has just one rate, and `sharing` does the rest.
+part proofs/layering
+
 import ./holding { Entrant }
 import ./sharing { Grant, Level, PlainStream }
 import ./stream { Rate, Stream }
@@ -11,8 +13,11 @@ import ./stream { Rate, Stream }
 // `is_held` means that its next layer would have fit.
 pub data Allocation { entrant: Entrant, rate: Rate, is_held: Bool }
 
-// The stream at `at` goes from one layer to the next. Steps go by level, and then by `at`.
-data Step { level: Level, at: Size, from: Rate, to: Rate }
+// Turns go by level, and then by the stream's position.
+data Turn { level: Level, at: Size } where level > 0
+
+// The stream whose turn it is goes from one layer to the next.
+data Step { turn: Turn, from: Rate, to: Rate }
 
 pub spec fn is_on_a_layer(allocation: Allocation) -> Bool {
   allocation.entrant.stream.is_plain() or allocation.entrant.stream.layers.has(allocation.rate)
@@ -54,8 +59,12 @@ pub spec fn is_fair(allocations: [Allocation], estimate: Int) -> Bool {
     and every at in 0..allocations.size { stops_for_a_reason(allocations, at, estimate) }
 }
 
+// To `sharing`, a layered stream has just the rate that it's at.
 spec fn as_grant(allocation: Allocation) -> Grant {
-  Grant { stream: allocation.as_plain(), rate: allocation.rate }
+  Stream { priority, minimum, maximum, weight, layers, .. } = allocation.entrant.stream
+  rate = allocation.rate
+  (low, high) = if layers.is_empty() { (minimum, maximum) } else { (rate, rate) }
+  Grant { stream: PlainStream { priority, minimum: low, maximum: high, weight }, rate }
 }
 
 spec fn layers_wait_their_turn(allocations: [Allocation]) -> Bool {
@@ -115,8 +124,8 @@ fn Allocation.as_plain(self) -> PlainStream {
 
 // Returns an allocation for each stream, in the same order.
 pub fn allocate(take entrants: List<Entrant>, estimate: Rate) -> List<Allocation> {
-  require entrants.sum(entrant => entrant.stream.minimum) <= estimate
-  claim result.map(allocation => allocation.entrant) == entrants
+  proved require entrants.sum(entrant => entrant.stream.minimum) <= estimate
+  claim result.map(allocation => allocation.entrant) == old entrants
   claim result.sum(allocation => allocation.rate) <= estimate
   claim every each in result {
     each.entrant.stream.minimum <= each.rate <= each.entrant.stream.maximum
@@ -128,50 +137,131 @@ pub fn allocate(take entrants: List<Entrant>, estimate: Rate) -> List<Allocation
 
   steps = steps_in_order(entrants)
   var allocations = at_minimums(entrants)
-  for step in steps {
-    if allocations[step.at].rate != step.from or not fits(allocations, step, estimate) { continue }
-    if allocations[step.at].entrant.waits_for_layer(step.to) {
-      allocations[step.at].is_held = true
-    } else {
-      allocations[step.at].rate = step.to
+  spec var latest = Turn { level: 1, at: 0 }
+  proof minimums_fit(allocations, estimate)
+  for done, step in steps {
+    invariant allocations.size == (old entrants).size
+    invariant every at, allocation in allocations { allocation.entrant == (old entrants)[at] }
+    invariant has_climbed_to(allocations, latest, estimate)
+    invariant every later in done..steps.size { is_no_later(latest, steps[later].turn) }
+    invariant every earlier in 0..done { is_settled(allocations, steps[earlier], estimate) }
+
+    at = step.turn.at
+    if allocations[at].rate != step.from { continue }
+    spec before = allocations
+    has_room = fits(allocations, step, estimate)
+    is_held = has_room and allocations[at].entrant.waits_for_layer(step.to)
+    allocations[at].is_held = is_held
+    if has_room and not is_held { allocations[at].rate = step.to }
+
+    proof step_keeps_climb(before, allocations, step, latest, estimate)
+    proof step_is_settled(before, allocations, step, latest, estimate)
+    prove every earlier in 0..done { is_settled(allocations, steps[earlier], estimate) } by {
+      step_keeps_settled(before, allocations, step, steps[earlier], estimate)
     }
+
+    spec latest = if has_room and not is_held { step.turn } else { latest }
   }
 
-  grants = sharing.share(allocations.map(allocation => allocation.as_plain()), estimate)
-  for at, grant in grants { allocations[at].rate = grant.rate }
+  spec climbed = allocations
+  proof all_stop_for_a_reason(climbed, old entrants, steps, estimate)
+  proof layers_fit(climbed, latest, estimate)
+  share_the_rest(edit allocations, estimate)
+  proof sharing_keeps_layers(climbed, allocations, latest, estimate)
   allocations
 }
 
 fn at_minimums(take entrants: List<Entrant>) -> List<Allocation> {
+  claim result == (old entrants).map(entrant => at_minimum(entrant))
+
   var allocations = List<Allocation>()
   allocations.reserve(entrants.size)
-  for entrant in take entrants {
-    allocations.push(Allocation { rate: entrant.stream.minimum, entrant, is_held: false })
+  for at, entrant in take entrants {
+    invariant allocations == (old entrants)[..at].map(each => at_minimum(each))
+
+    allocations.push(at_minimum(entrant))
   }
 
   allocations
 }
 
+fn at_minimum(take entrant: Entrant) -> Allocation {
+  Allocation { rate: entrant.stream.minimum, entrant, is_held: false }
+}
+
+fn step_to(stream: Stream, at: Size, layer: Int) -> Step {
+  proved require 1 <= layer < stream.layers.size
+
+  (from, to) = (stream.layers[layer - 1], stream.layers[layer])
+  Step { turn: Turn { level: sharing.level_of(stream.priority, stream.weight, to), at }, from, to }
+}
+
 fn steps_in_order(entrants: [Entrant]) -> List<Step> {
+  claim every step in result {
+    step.turn.at < entrants.size and is_step_of(step, entrants[step.turn.at].stream)
+  }
+
+  claim has_every_step(result, entrants)
+  claim every i in 0..result.size {
+    every j in i..result.size { is_no_later(result[i].turn, result[j].turn) }
+  }
+
   var steps = List<Step>()
   for at, entrant in entrants {
-    stream = entrant.stream
-    for next in 1..stream.layers.size {
-      (from, to) = (stream.layers[next - 1], stream.layers[next])
-      steps.push(Step { level: sharing.level_of(stream.priority, stream.weight, to), at, from, to })
+    invariant every step in steps {
+      step.turn.at < entrants.size and is_step_of(step, entrants[step.turn.at].stream)
+    }
+
+    invariant has_every_step(steps, entrants[..at])
+
+    for layer in 1..entrant.stream.layers.size {
+      invariant every step in steps {
+        step.turn.at < entrants.size and is_step_of(step, entrants[step.turn.at].stream)
+      }
+
+      invariant has_every_step(steps, entrants[..at])
+      invariant every done in 1..layer {
+        done >= entrant.stream.layers.size or steps.has(step_to(entrant.stream, at, done))
+      }
+
+      steps.push(step_to(entrant.stream, at, layer))
     }
   }
 
-  steps.sort_by(step => (step.level, step.at))
+  steps.sort_by(step => (step.turn.level, step.turn.at))
   steps
 }
 
 // The streams that are listed earlier have had their turn at this level, and the later ones
 // haven't.
 fn fits(allocations: [Allocation], step: Step, estimate: Rate) -> Bool {
-  earlier = total_at(allocations[..step.at], step.level)
-  later = total_at(allocations[step.at + 1..], step.level - 1)
-  earlier + step.to + later <= estimate
+  proved require step.turn.at < allocations.size
+
+  Turn { level, at } = step.turn
+  total_at(allocations[..at], level) + step.to + total_at(allocations[at + 1..], level - 1)
+    <= estimate
+}
+
+fn share_the_rest(edit allocations: List<Allocation>, estimate: Rate) {
+  proved require allocations.sum(allocation => allocation.as_plain().minimum) <= estimate
+  claim is_shared(old allocations, allocations, estimate)
+
+  grants = sharing.share(allocations.map(allocation => allocation.as_plain()), estimate)
+  for at, grant in grants {
+    invariant allocations.size == grants.size
+    invariant every i in 0..grants.size {
+      allocations[i]
+        == if i < at {
+          Allocation { ..(old allocations)[i], rate: grants[i].rate }
+        } else {
+          (old allocations)[i]
+        }
+    }
+
+    allocations[at].rate = grant.rate
+  }
+
+  prove allocations.map(allocation => as_grant(allocation)) == grants
 }
 
 fn total_at(allocations: [Allocation], level: Level) -> i128 {

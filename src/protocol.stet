@@ -112,6 +112,8 @@ fn parse_command(verb: Verb, arguments: [Str]) -> Command? {
 }
 
 fn parse_stream(words: [Str]) -> Stream? {
+  claim every stream: Stream { (result == stream) == spells_stream(words, stream) }
+
   [name, priority, low, high, weight, ..] = words else return none
   minimum = try parse_rate(low)
   maximum = try parse_rate(high)
@@ -129,6 +131,10 @@ fn parse_stream(words: [Str]) -> Stream? {
 }
 
 fn parse_options(words: [Str]) -> Options? {
+  claim every options: Options {
+    (result == options) == spells_options(words, options.layers, options.hold)
+  }
+
   match words {
     [] => Options {}
     [word] if word.starts_with("hold=") => Options { hold: try parse_hold(word) }
@@ -141,12 +147,35 @@ fn parse_options(words: [Str]) -> Options? {
   }
 }
 
-fn parse_hold(word: Str) -> Hold? { Hold.of(try parse_digits(try word.strip_prefix("hold="))) }
+fn parse_hold(word: Str) -> Hold? {
+  claim every hold: Hold { (result == hold) == spells_hold(word, hold) }
+
+  Hold.of(try parse_digits(try word.strip_prefix("hold=")))
+}
 
 fn parse_layers(word: Str) -> Layers? {
+  claim every layers: Layers { (result == layers) == spells_layers(word, layers) }
+
+  Layers.of(try parse_rates((try word.strip_prefix("layers=")).split(',').list()))
+}
+
+fn parse_rates(words: [Str]) -> List<Rate>? {
+  claim if result is some(rates) {
+    rates.size == words.size and every at in 0..words.size { spells(words[at], rates[at]) }
+  } else {
+    any word in words {
+      every rate: Rate { not spells(word, rate) }
+    }
+  }
+
   var rates = List<Rate>()
-  for rate in (try word.strip_prefix("layers=")).split(',') { rates.push(try parse_rate(rate)) }
-  Layers.of(rates)
+  for at, word in words {
+    invariant rates.size == at and every done in 0..at { spells(words[done], rates[done]) }
+
+    rates.push(try parse_rate(word))
+  }
+
+  rates
 }
 
 fn parse_rate(word: Str) -> Rate? { Rate.of(try parse_digits(word)) }

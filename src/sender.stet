@@ -3,7 +3,7 @@
 // Datagrams can be repeated and reordered, so each request has a number, and one that isn't newer
 // than the last is refused unless it's a copy of it. Changes and estimates are numbered separately,
 // since they come from different parts of an app.
-import ./answer { Answer, total_of }
+import ./answer { Answer, Line, total_of }
 import ./division { Division }
 import ./holding { Entrant }
 import ./stream { Name, Rate, Stream }
@@ -60,11 +60,12 @@ spec fn without(entrants: [Entrant], name: Str) -> [Entrant] {
   entrants.filter(entrant => entrant.stream.name != name)
 }
 
-// Each stream is as it was, and now remembers an outcome that kept its hold.
-spec fn keeps_holds(before: [Entrant], after: [Entrant]) -> Bool {
+// Each stream is as it was, and now remembers its line in the answer, which kept its hold.
+spec fn keeps_holds(before: [Entrant], after: [Entrant], lines: [Line]) -> Bool {
   after.size == before.size and every at, entrant in before {
     after[at].stream == entrant.stream
       and after[at].last is some(outcome)
+      and lines.has(Line { name: entrant.stream.name, outcome })
       and entrant.keeps_its_hold(outcome)
   }
 }
@@ -132,7 +133,7 @@ pub spec fn Sender.follows_estimate(
     and @last_change == before.last_change
     and if is_new {
       before.is_divided_by(answer, estimate)
-        and keeps_holds(before.streams.current(), @streams.current())
+        and keeps_holds(before.streams.current(), @streams.current(), answer.lines)
     } else {
       self == before
     }
@@ -248,6 +249,43 @@ pub fn Sender.divide(edit self, number: Size, estimate: Rate) -> Response fails 
   made = division.divide(@streams.current(), estimate)
   answer = made.answer()
   @last_estimate = NumberedEstimate { number, estimate }
+  spec before = @streams.current()
+  proof names_are_answered(before, made, answer.lines)
   @streams.record(answer.lines)
+  proof holds_are_kept(before, @streams.current(), made.entrants(), answer.lines)
   Response { answer, division: made }
+}
+
+proof fn names_are_answered(entrants: [Entrant], made: Division, lines: [Line]) {
+  require is_permutation(made.entrants(), entrants), lines.size == made.entrants().size
+  require every at in 0..lines.size { lines[at].name == made.entrants()[at].stream.name }
+  claim is_permutation(lines.map(line => line.name), entrants.map(entrant => entrant.stream.name))
+
+  prove lines.map(line => line.name) == made.entrants().map(entrant => entrant.stream.name)
+
+  permutation_map(made.entrants(), entrants, entrant => entrant.stream.name)
+}
+
+// The line that has a stream's name is that stream's, since no other has the name.
+proof fn holds_are_kept(before: [Entrant], after: [Entrant], listed: [Entrant], lines: [Line]) {
+  require has_distinct_names(before), is_permutation(listed, before), lines.size == listed.size
+  require every at in 0..lines.size {
+    lines[at].name == listed[at].stream.name and listed[at].keeps_its_hold(lines[at].outcome)
+  }
+
+  require after.map(entrant => entrant.stream) == before.map(entrant => entrant.stream)
+  require every entrant in after {
+    entrant.last is some(outcome) and lines.has(Line { name: entrant.stream.name, outcome })
+  }
+
+  claim keeps_holds(before, after, lines)
+
+  prove every at in 0..before.size { after[at].stream == before[at].stream }
+  prove every at in 0..before.size {
+    every place in 0..lines.size {
+      if lines[place].name == before[at].stream.name { listed[place] == before[at] }
+    }
+  } by {
+    prove before.has(listed[place])
+  }
 }

@@ -34,7 +34,7 @@ pub spec fn is_fair(grants: [Grant]) -> Bool {
   }
 }
 
-spec fn is_fair_to(ahead: Grant, behind: Grant) -> Bool {
+pub spec fn is_fair_to(ahead: Grant, behind: Grant) -> Bool {
   if ahead.rate > ahead.stream.minimum and behind.rate < behind.stream.maximum {
     ahead.stream.priority > behind.stream.priority
       or (ahead.stream.priority == behind.stream.priority
@@ -53,7 +53,7 @@ pub spec fn is_rounded_in_order(grants: [Grant]) -> Bool {
   }
 }
 
-spec fn is_rounded_fairly(ahead: Grant, behind: Grant, wins_ties: Bool) -> Bool {
+pub spec fn is_rounded_fairly(ahead: Grant, behind: Grant, wins_ties: Bool) -> Bool {
   last_bit = per_weight(ahead.rate, ahead.stream.weight)
   next_bit = per_weight(behind.rate + 1, behind.stream.weight)
   if ahead.stream.priority == behind.stream.priority
@@ -75,7 +75,21 @@ pub fn rate_at(stream: PlainStream, level: Level) -> Rate {
 
 // The first level at which a stream's share comes to `rate`.
 pub fn level_of(priority: Priority, weight: Weight, rate: Rate) -> Level {
+  claim result == (max_priority - priority) * band_height + per_weight(rate, weight)
+  claim rate <= per_weight(rate, weight) <= band_height and result <= top_level
+
   (max_priority - priority) * band_height + (rate * max_weight).ceil_div(weight)
+}
+
+pub proof fn level_of_is_first(stream: PlainStream, rate: Rate, level: Level) {
+  require stream.minimum < rate <= stream.maximum
+  claim (rate <= rate_at(stream, level))
+    == (level_of(stream.priority, stream.weight, rate) <= level)
+}
+
+pub proof fn levels_rise(priority: Priority, weight: Weight, low: Rate, high: Rate) {
+  require low < high
+  claim level_of(priority, weight, low) < level_of(priority, weight, high)
 }
 
 fn total_at(streams: [PlainStream], level: Level) -> i128 {
@@ -129,7 +143,7 @@ proof fn one_level_is_rounded_fairly(a: Grant, b: Grant, level: Level, wins_ties
 
 // Returns a grant for each stream, in the same order.
 pub fn share(streams: [PlainStream], estimate: Rate) -> List<Grant> {
-  require streams.sum(stream => stream.minimum) <= estimate
+  proved require streams.sum(stream => stream.minimum) <= estimate
   claim result.map(grant => grant.stream) == streams
   claim result.sum(grant => grant.rate) <= estimate
   claim every grant in result { grant.stream.minimum <= grant.rate <= grant.stream.maximum }

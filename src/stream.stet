@@ -22,8 +22,11 @@ pub type Hold = u16 where it <= max_hold
 pub type Name = Text
   where 1 <= it.size <= max_name_size and it.bytes.all(byte => is_name_byte(byte))
 
-// The only rates that a stream's encoder makes. A plain stream has none, and can use any rate.
-pub type Layers = List<Rate> where it.size <= max_layers and is_rising(it)
+// The only rates that a stream's encoder makes, in rising order. A plain stream has none.
+pub type Layers = List<Rate>
+  where it.size <= max_layers and every i in 0..it.size {
+    every j in 0..i { it[j] < it[i] }
+  }
 
 pub data Stream {
   name: Name,
@@ -39,12 +42,6 @@ pub fn Stream.is_plain(self) -> Bool { @layers.is_empty() }
 
 pub fn spans(layers: [Rate], minimum: Rate, maximum: Rate) -> Bool {
   layers.is_empty() or (layers[0] == minimum and layers[layers.size - 1] == maximum)
-}
-
-fn is_rising(rates: [Rate]) -> Bool {
-  every i in 0..rates.size {
-    every j in 0..i { rates[j] < rates[i] }
-  }
 }
 
 fn is_name_byte(byte: u8) -> Bool {

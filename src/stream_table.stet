@@ -40,9 +40,8 @@ fn Row.placed_line(self) -> PlacedLine? {
   PlacedLine { place, line: Line { name: @name, outcome } }
 }
 
-fn in_order(take placed: List<PlacedLine>) -> List<Line> {
-  placed.sort_by(each => each.place)
-  placed.map(each => each.line)
+fn in_order(placed: [PlacedLine]) -> List<Line> {
+  placed.sorted_by(each => each.place).map(each => each.line)
 }
 
 fn Row.is_current(self, name: Str) -> Bool { @current is not none and @name == name }
@@ -158,11 +157,78 @@ pub fn StreamTable.record(edit self, lines: [Line]) {
 
   var places = Map<Str, Size>()
   places.reserve(lines.size)
-  for place, line in lines { places[line.name] = place }
+  for place, line in lines {
+    invariant every name, at in places { at < lines.size and lines[at].name == name }
 
+    places[line.name] = place
+  }
+
+  spec before = @current()
   @rows.retain(row => row.current is not none)
-  for edit row in @rows {
+  spec kept = @rows
+  prove current_in(kept) == before
+  proof each_is_current(kept)
+  for at, edit row in @rows {
+    invariant @rows.size == kept.size
+    invariant every i in 0..kept.size {
+      @rows[i].name == kept[i].name and @rows[i].current == kept[i].current
+    }
+
+    invariant every i in 0..at { @rows[i].is_answered_by(lines) }
+
     place = places.get(row.name) else panic("each stream has a line")
     row.answered = Answered { place, outcome: lines[place].outcome }
   }
+
+  proof each_is_current(@rows)
+  proof each_is_answered(@rows)
+  prove every i in 0..before.size { @current()[i].stream == before[i].stream }
+  proof permutation_size(lines.map(line => line.name), before.map(entrant => entrant.stream.name))
+  proof order_is_restored(answered_in(@rows), lines)
+}
+
+spec fn Row.is_answered_by(self, lines: [Line]) -> Bool {
+  @placed_line() is some(placed) and lines.get(placed.place) == placed.line
+}
+
+proof fn each_is_current(rows: [Row]) {
+  require every row in rows { row.current is not none }
+  claim current_in(rows).size == rows.size
+  claim every at in 0..rows.size { rows[at].entrant() == current_in(rows)[at] }
+
+  if rows.size > 0 { each_is_current(rows[..rows.size - 1]) }
+}
+
+proof fn each_is_answered(rows: [Row]) {
+  require every row in rows { row.answered is not none }
+  claim answered_in(rows).size == rows.size
+  claim every at in 0..rows.size { rows[at].placed_line() == answered_in(rows)[at] }
+
+  if rows.size > 0 { each_is_answered(rows[..rows.size - 1]) }
+}
+
+// There are as many lines as places, and no two have the same one.
+proof fn order_is_restored(placed: [PlacedLine], lines: [Line]) {
+  require placed.size == lines.size,
+    placed.size <= 1 << 48,
+    placed.all_distinct(each => each.line.name)
+  require every each in placed { lines.get(each.place) == each.line }
+  claim in_order(placed) == lines
+
+  sorted = placed.sorted_by(each => each.place)
+  permutation_distinct(sorted, placed, each => each.line.name)
+  prove every each in sorted { lines.get(each.place) == each.line }
+  prove every at in 1..sorted.size { sorted[at - 1].place < sorted[at].place }
+  prove every at in 0..sorted.size { sorted[at].place == at } by {
+    places_are_spread(sorted, 0, at)
+    places_are_spread(sorted, at, sorted.size - 1)
+  }
+}
+
+proof fn places_are_spread(sorted: [PlacedLine], low: Int, high: Int) {
+  require 0 <= low <= high < sorted.size
+  require every at in 1..sorted.size { sorted[at - 1].place < sorted[at].place }
+  claim sorted[high].place - sorted[low].place >= high - low
+
+  if low < high { places_are_spread(sorted, low, high - 1) }
 }
