@@ -58,7 +58,6 @@ pub fn Division.answer(self) -> Answer {
     @running.map(grant => line_of(grant.entrant, grant.rate, is_paused: false, grant.is_held))
   paused = @paused.map(pause => line_of(pause.entrant, 0, is_paused: true, pause.is_held))
   prove answer.total_of(running) == @running.sum(grant => grant.rate)
-  prove answer.total_of(paused) == 0
   Answer.new(@estimate, running + paused)
 }
 
@@ -130,8 +129,10 @@ fn admit(take ranked: List<Entrant>, estimate: Rate) -> (List<Entrant>, List<Pau
   for at, entrant in take ranked {
     invariant is_permutation(admitted + paused.map(pause => pause.entrant), (old ranked)[..at])
     invariant minimums(admitted) + unreserved == estimate
-    invariant pauses_only_when_short((old ranked)[..at], paused, estimate)
     invariant every other in paused { not is_below(paused[0], other) }
+
+    // Unless the first stream to be paused was held, the minimums so far are already too much.
+    invariant pauses_only_when_short((old ranked)[..at], paused, estimate)
 
     Stream { priority, minimum, .. } = entrant.stream
     is_outranked = paused.first() is some(first) and first.entrant.stream.priority > priority

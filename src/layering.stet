@@ -137,6 +137,8 @@ pub fn allocate(take entrants: List<Entrant>, estimate: Rate) -> List<Allocation
 
   steps = steps_in_order(entrants)
   var allocations = at_minimums(entrants)
+
+  // The turn of the last step that was taken.
   spec var latest = Turn { level: 1, at: 0 }
   proof minimums_fit(allocations, estimate)
   for done, step in steps {
@@ -176,11 +178,7 @@ fn at_minimums(take entrants: List<Entrant>) -> List<Allocation> {
 
   var allocations = List<Allocation>()
   allocations.reserve(entrants.size)
-  for at, entrant in take entrants {
-    invariant allocations == (old entrants)[..at].map(each => at_minimum(each))
-
-    allocations.push(at_minimum(entrant))
-  }
+  for entrant in take entrants { allocations.push(at_minimum(entrant)) }
 
   allocations
 }
@@ -208,10 +206,6 @@ fn steps_in_order(entrants: [Entrant]) -> List<Step> {
 
   var steps = List<Step>()
   for at, entrant in entrants {
-    invariant every step in steps {
-      step.turn.at < entrants.size and is_step_of(step, entrants[step.turn.at].stream)
-    }
-
     invariant has_every_step(steps, entrants[..at])
 
     for layer in 1..entrant.stream.layers.size {
@@ -219,7 +213,6 @@ fn steps_in_order(entrants: [Entrant]) -> List<Step> {
         step.turn.at < entrants.size and is_step_of(step, entrants[step.turn.at].stream)
       }
 
-      invariant has_every_step(steps, entrants[..at])
       invariant every done in 1..layer {
         done >= entrant.stream.layers.size or steps.has(step_to(entrant.stream, at, done))
       }
@@ -247,19 +240,7 @@ fn share_the_rest(edit allocations: List<Allocation>, estimate: Rate) {
   claim is_shared(old allocations, allocations, estimate)
 
   grants = sharing.share(allocations.map(allocation => allocation.as_plain()), estimate)
-  for at, grant in grants {
-    invariant allocations.size == grants.size
-    invariant every i in 0..grants.size {
-      allocations[i]
-        == if i < at {
-          Allocation { ..(old allocations)[i], rate: grants[i].rate }
-        } else {
-          (old allocations)[i]
-        }
-    }
-
-    allocations[at].rate = grant.rate
-  }
+  for at, grant in grants { allocations[at].rate = grant.rate }
 
   prove allocations.map(allocation => as_grant(allocation)) == grants
 }

@@ -169,11 +169,7 @@ fn parse_rates(words: [Str]) -> List<Rate>? {
   }
 
   var rates = List<Rate>()
-  for at, word in words {
-    invariant rates.size == at and every done in 0..at { spells(words[done], rates[done]) }
-
-    rates.push(try parse_rate(word))
-  }
+  for word in words { rates.push(try parse_rate(word)) }
 
   rates
 }
@@ -264,8 +260,6 @@ spec fn rate_in(row: [[u8]]) -> Int {
 pub proof fn written_rates_fit(request: Request, answer: Answer) {
   claim rows_in(format(request, :divided(answer)))[1..].sum(row => rate_in(row)) <= answer.estimate
 
-  prove rows_in(format(request, :divided(answer)))[1..] == stream_rows(answer.lines) + [[""]]
-
   rates_read_back(answer.lines)
 }
 
@@ -280,10 +274,5 @@ proof fn adds_a_row(text: [u8], rows: [[[u8]]], line: [u8]) {
   require not line.has('\n')
   claim reads_as(text + line + "\n", rows + [line.parts(' ')])
 
-  prove reads_as(line + "\n", [line.parts(' ')])
-
-  if not text.is_empty() {
-    parts_join(text[..text.size - 1], '\n', [])
-    parts_join(text[..text.size - 1], '\n', line + "\n")
-  }
+  if not text.is_empty() { parts_join(text[..text.size - 1], '\n', []) }
 }

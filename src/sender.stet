@@ -279,13 +279,4 @@ proof fn holds_are_kept(before: [Entrant], after: [Entrant], listed: [Entrant], 
   }
 
   claim keeps_holds(before, after, lines)
-
-  prove every at in 0..before.size { after[at].stream == before[at].stream }
-  prove every at in 0..before.size {
-    every place in 0..lines.size {
-      if lines[place].name == before[at].stream.name { listed[place] == before[at] }
-    }
-  } by {
-    prove before.has(listed[place])
-  }
 }

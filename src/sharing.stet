@@ -34,7 +34,7 @@ pub spec fn is_fair(grants: [Grant]) -> Bool {
   }
 }
 
-pub spec fn is_fair_to(ahead: Grant, behind: Grant) -> Bool {
+spec fn is_fair_to(ahead: Grant, behind: Grant) -> Bool {
   if ahead.rate > ahead.stream.minimum and behind.rate < behind.stream.maximum {
     ahead.stream.priority > behind.stream.priority
       or (ahead.stream.priority == behind.stream.priority
@@ -53,7 +53,7 @@ pub spec fn is_rounded_in_order(grants: [Grant]) -> Bool {
   }
 }
 
-pub spec fn is_rounded_fairly(ahead: Grant, behind: Grant, wins_ties: Bool) -> Bool {
+spec fn is_rounded_fairly(ahead: Grant, behind: Grant, wins_ties: Bool) -> Bool {
   last_bit = per_weight(ahead.rate, ahead.stream.weight)
   next_bit = per_weight(behind.rate + 1, behind.stream.weight)
   if ahead.stream.priority == behind.stream.priority

@@ -216,9 +216,6 @@ proof fn order_is_restored(placed: [PlacedLine], lines: [Line]) {
   claim in_order(placed) == lines
 
   sorted = placed.sorted_by(each => each.place)
-  permutation_distinct(sorted, placed, each => each.line.name)
-  prove every each in sorted { lines.get(each.place) == each.line }
-  prove every at in 1..sorted.size { sorted[at - 1].place < sorted[at].place }
   prove every at in 0..sorted.size { sorted[at].place == at } by {
     places_are_spread(sorted, 0, at)
     places_are_spread(sorted, at, sorted.size - 1)

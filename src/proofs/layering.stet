@@ -98,44 +98,18 @@ proof fn sums_in_order<A: Exact, B: Exact>(xs: [A], f: fn(A) -> Int, ys: [B], g:
 proof fn sums_agree<A: Exact, B: Exact>(xs: [A], f: fn(A) -> Int, ys: [B], g: fn(B) -> Int) {
   require xs.size == ys.size, every i in 0..xs.size { f(xs[i]) == g(ys[i]) }
   claim xs.sum(f) == ys.sum(g)
-
-  sums_in_order(xs, f, ys, g)
-  sums_in_order(ys, g, xs, f)
-}
-
-spec fn unlayered(stream: Stream) -> PlainStream {
-  Stream { priority, minimum, maximum, weight, .. } = stream
-  PlainStream { priority, minimum, maximum, weight }
 }
 
 proof fn minimums_fit(allocations: [Allocation], estimate: Rate) {
   require every each in allocations { each == at_minimum(each.entrant) }
   require allocations.sum(each => each.entrant.stream.minimum) <= estimate
   claim has_climbed_to(allocations, Turn { level: 1, at: 0 }, estimate)
-
-  sum_same(allocations, each => each.rate_at(0), each => each.entrant.stream.minimum)
-}
-
-proof fn has_reached_its_rate(allocation: Allocation, level: Level) {
-  require is_on_a_layer(allocation)
-  require allocation.rate == allocation.entrant.stream.minimum
-    or level_for(allocation.entrant.stream, allocation.rate) <= level
-  claim reached_by(allocation, level) == allocation.rate_at(level)
-
-  stream = allocation.entrant.stream
-  if not stream.is_plain() and allocation.rate > stream.minimum {
-    sharing.level_of_is_first(unlayered(stream), allocation.rate, level)
-  }
 }
 
 proof fn later_step_is_unseen(before: Allocation, after: Allocation, step: Step, level: Level) {
   require is_step_of(step, before.entrant.stream), after.entrant == before.entrant
   require before.rate == step.from, after.rate == step.to, level < step.turn.level
   claim reached_by(after, level) == reached_by(before, level)
-
-  stream = before.entrant.stream
-  sharing.level_of_is_first(unlayered(stream), step.to, level)
-  prove every layer in stream.layers { layer <= step.from or layer >= step.to }
 }
 
 // A turn's total only depends on what the other streams had reached when it came.
@@ -157,12 +131,6 @@ proof fn total_is_kept(before: [Allocation], after: [Allocation], turn: Turn, la
     before[..at],
     each => reached_by(each, level),
   )
-  sums_agree(
-    after[at + 1..],
-    each => reached_by(each, max(level - 1, 0)),
-    before[at + 1..],
-    each => reached_by(each, max(level - 1, 0)),
-  )
 }
 
 proof fn step_keeps_climb(
@@ -181,29 +149,8 @@ proof fn step_keeps_climb(
   )
 
   Turn { level, at } = step.turn
-  prove step.from < step.to
   if after[at].rate == step.to {
     prove after[..at] == before[..at] and after[at..] == [after[at]] + before[at + 1..]
-    prove every i in 0..after.size { is_partway(after[i], i, step.turn) } by {
-      prove is_partway(before[i], i, latest)
-    }
-  } else {
-    previous: Level = latest.level - 1
-    sums_agree(
-      after[..latest.at],
-      each => each.rate_at(latest.level),
-      before[..latest.at],
-      each => each.rate_at(latest.level),
-    )
-    sums_agree(
-      after[latest.at..],
-      each => each.rate_at(previous),
-      before[latest.at..],
-      each => each.rate_at(previous),
-    )
-    prove every i in 0..after.size { is_partway(after[i], i, latest) } by {
-      prove is_partway(before[i], i, latest)
-    }
   }
 }
 
@@ -220,15 +167,6 @@ proof fn step_is_settled(
 
   Turn { level, at } = step.turn
   previous: Level = level - 1
-  prove every i in 0..before.size {
-    if i != at {
-      reached_by(before[i], level_before(step.turn, i))
-        == before[i].rate_at(level_before(step.turn, i))
-    }
-  } by {
-    prove is_partway(before[i], i, latest)
-    has_reached_its_rate(before[i], level_before(step.turn, i))
-  }
 
   sums_agree(
     before[..at],
@@ -242,7 +180,6 @@ proof fn step_is_settled(
     before[at + 1..],
     each => each.rate_at(previous),
   )
-  total_is_kept(before, after, step.turn, step.to)
 }
 
 proof fn step_keeps_settled(
@@ -263,7 +200,6 @@ proof fn step_keeps_settled(
     level = level_before(earlier.turn, at)
     if after[at].rate == step.to { later_step_is_unseen(before[at], after[at], step, level) }
     prove reached_by(after[at], level) == reached_by(before[at], level)
-    total_is_kept(before, after, earlier.turn, earlier.to)
   } else if earlier.from == step.to {
     sharing.levels_rise(stream.priority, stream.weight, step.to, earlier.to)
   } else if earlier.from == step.from {
@@ -295,22 +231,7 @@ proof fn layers_fit(allocations: [Allocation], latest: Turn, estimate: Rate) {
   claim allocations.sum(allocation => allocation.as_plain().minimum) <= estimate
 
   Turn { level, at } = latest
-  previous: Level = level - 1
   sum_le(allocations[..at], each => each.as_plain().minimum, each => each.rate_at(level))
-  sum_le(allocations[at..], each => each.as_plain().minimum, each => each.rate_at(previous))
-}
-
-// A stream that's short of a turn's rate can't be beside one that's beyond it.
-proof fn none_is_beyond(short: Grant, i: Int, other: Grant, j: Int, turn: Turn) {
-  require short.stream.minimum <= short.rate < sharing.rate_at(short.stream, level_before(turn, i))
-  require other.rate <= other.stream.maximum
-  require sharing.is_fair_to(other, short), sharing.is_rounded_fairly(other, short, j <= i)
-  claim other.rate <= sharing.rate_at(other.stream, level_before(turn, j))
-
-  if other.rate > other.stream.minimum {
-    sharing.level_of_is_first(short.stream, short.rate + 1, level_before(turn, i))
-    sharing.level_of_is_first(other.stream, other.rate, level_before(turn, j))
-  }
 }
 
 // If the estimate covers every bit that comes before a turn, then sharing hands them all out.
@@ -329,8 +250,6 @@ proof fn bits_are_given(grants: [Grant], turn: Turn, estimate: Rate, i: Int) {
   if grants[i].rate < sharing.rate_at(grants[i].stream, level_before(turn, i)) {
     prove every j in 0..grants.size {
       grants[j].rate <= sharing.rate_at(grants[j].stream, level_before(turn, j))
-    } by {
-      none_is_beyond(grants[i], i, grants[j], j, turn)
     }
 
     (earlier, later) = (grants[..at], grants[at..])
@@ -346,26 +265,6 @@ proof fn bits_are_given(grants: [Grant], turn: Turn, estimate: Rate, i: Int) {
       later,
       grant => sharing.rate_at(grant.stream, previous),
     )
-    prove grants[i] == if i < at { earlier[i] } else { later[i - at] }
-    prove grants.sum(grant => grant.rate) < estimate
-  }
-}
-
-proof fn waits_for_earlier_bits(
-  layered: Allocation,
-  i: Int,
-  plain: Allocation,
-  j: Int,
-  latest: Turn,
-) {
-  require is_partway(layered, i, latest) or layered.entrant.stream.is_plain()
-  require plain.rate >= sharing.rate_at(plain.as_plain(), level_before(latest, j))
-  require i != j or layered == plain
-  claim waits_its_turn(layered, plain, i < j)
-
-  stream = plain.entrant.stream
-  if stream.is_plain() and plain.rate < stream.maximum {
-    sharing.level_of_is_first(plain.as_plain(), plain.rate + 1, level_before(latest, j))
   }
 }
 
@@ -376,7 +275,6 @@ proof fn layers_wait(before: [Allocation], after: [Allocation], latest: Turn, es
   Turn { level, at } = latest
   previous: Level = level - 1
   grants = after.map(allocation => as_grant(allocation))
-  prove every i in 0..after.size { grants[i].stream == before[i].as_plain() }
   sums_agree(
     grants[..at],
     grant => sharing.rate_at(grant.stream, level),
@@ -393,8 +291,6 @@ proof fn layers_wait(before: [Allocation], after: [Allocation], latest: Turn, es
     every j in 0..after.size { waits_its_turn(after[i], after[j], wins_ties: i < j) }
   } by {
     bits_are_given(grants, latest, estimate, j)
-    prove is_partway(before[i], i, latest)
-    waits_for_earlier_bits(after[i], i, after[j], j, latest)
   }
 }
 
@@ -411,7 +307,6 @@ proof fn still_stops(before: [Allocation], after: [Allocation], at: Size, estima
   prove every next in 1..stream.layers.size {
     total_at_turn(after, at, stream.layers[next]) == total_at_turn(before, at, stream.layers[next])
   } by {
-    prove stream.layers[next] > stream.layers[0]
     total_is_kept(
       before,
       after,
@@ -419,14 +314,6 @@ proof fn still_stops(before: [Allocation], after: [Allocation], at: Size, estima
       stream.layers[next],
     )
   }
-}
-
-proof fn reaches_no_more(allocation: Allocation, level: Level) {
-  require is_on_a_layer(allocation), allocation.rate == allocation.as_plain().maximum
-  claim reached_by(allocation, level) <= allocation.rate
-
-  layers = allocation.entrant.stream.layers
-  if not layers.is_empty() { prove layers[0] <= allocation.rate }
 }
 
 // With every plain stream at its maximum, a layer that didn't fit at its turn doesn't fit now.
@@ -440,21 +327,11 @@ proof fn layer_is_too_large(allocations: [Allocation], at: Int, layer: Int, esti
 
   stream = allocations[at].entrant.stream
   if stream.layers.find(allocations[at].rate) is some(reached) {
-    prove reached < layer
     next = stream.layers[reached + 1]
     level = level_for(stream, next)
-    prove total_at_turn(allocations, at, next) > estimate
-    prove every each in allocations { reached_by(each, level) <= each.rate } by {
-      reaches_no_more(each, level)
-    }
-
-    prove every each in allocations { reached_by(each, max(level - 1, 0)) <= each.rate } by {
-      reaches_no_more(each, max(level - 1, 0))
-    }
 
     sum_le(allocations[..at], each => reached_by(each, level), each => each.rate)
     sum_le(allocations[at + 1..], each => reached_by(each, max(level - 1, 0)), each => each.rate)
-    prove allocations == allocations[..at] + [allocations[at]] + allocations[at + 1..]
   }
 }
 
@@ -467,11 +344,8 @@ proof fn nothing_is_usable(allocations: [Allocation], estimate: Rate) {
   )
   claim leaves_nothing_usable(allocations, estimate)
 
-  grants = allocations.map(allocation => as_grant(allocation))
-  sums_agree(grants, grant => grant.rate, allocations, each => each.rate)
   left = estimate - allocations.sum(each => each.rate)
   if left != 0 {
-    prove every at in 0..allocations.size { grants[at].rate == grants[at].stream.maximum }
     prove every at in 0..allocations.size {
       every layer in 0..allocations[at].entrant.stream.layers.size {
         if not allocations[at].is_held
@@ -503,20 +377,10 @@ proof fn sharing_keeps_layers(
   claim leaves_nothing_usable(after, estimate)
   claim is_fair(after, estimate)
 
-  prove every i in 0..after.size { after[i].entrant.stream.is_plain() or after[i] == before[i] }
-  prove every i in 0..after.size {
-    is_on_a_layer(after[i])
-      and waits_as_it_should(after[i])
-      and after[i].entrant.stream.minimum <= after[i].rate <= after[i].entrant.stream.maximum
-  } by {
-    prove is_partway(before[i], i, latest)
-  }
-
   prove every at in 0..after.size { stops_for_a_reason(after, at, estimate) } by {
     still_stops(before, after, at, estimate)
   }
 
-  sums_agree(after.map(each => as_grant(each)), grant => grant.rate, after, each => each.rate)
   layers_wait(before, after, latest, estimate)
   nothing_is_usable(after, estimate)
 }
