@@ -1,4 +1,4 @@
-// Runs the built server over real sockets: with the largest sender, with as many senders as one
+// Runs the built server over real sockets: with the largest senders, with as many senders as one
 // address may have, with too little memory, and with a log that nobody reads. PROGRAM is the
 // server's path, and PORT is a free port.
 import exec
@@ -54,6 +54,41 @@ fn try_largest_sender(socket: net.Socket) {
   expect_reply(socket, "close 0 {token}", "ok close 0\n")
 }
 
+// Each stream has the longest name and 8 layers, and the top ones just add up to the largest rate.
+fn try_largest_layered_sender(socket: net.Socket) {
+  token = open(socket)
+  step = max_rate / max_streams / 8
+  for number in 0..max_streams {
+    stream = "{number.zero_pad(64)} 0 {step} {8 * step} {1000 - number} {layers_of(step)} hold=1"
+    expect_reply(socket, "register {number} {token} {stream}", "ok register {number}\n")
+  }
+
+  path = [
+    (0, "0 paused"),
+    (max_rate, "0 paused held"),
+    (max_rate / 8, "{step} running"),
+    (max_rate, "{step} running held"),
+    (max_rate, "{8 * step} running"),
+  ]
+  for number, (estimate, outcome) in path {
+    answer = "ok estimate {number} {estimate}\n{lines_of(max_streams, outcome)}"
+    for _ in 0..2 {
+      expect_reply(socket, "estimate {number} {token} {estimate}", answer)
+    }
+  }
+
+  expect_reply(socket, "close 0 {token}", "ok close 0\n")
+}
+
+// The first 8 multiples of `step`.
+fn layers_of(step: Int) -> Text {
+  "layers={List.filled_by(8, at => "{(at + 1) * step}").join(",")}"
+}
+
+fn lines_of(stream_count: Size, outcome: Str) -> Text {
+  List.filled_by(stream_count, at => "{at.zero_pad(64)} {outcome}\n").join("")
+}
+
 fn try_call(socket: net.Socket, audio_rate: Int) {
   token = open(socket)
   expect_reply(socket, "register 1 {token} audio 1 {audio_rate} {audio_rate} 1", "ok register 1\n")
@@ -104,6 +139,30 @@ fn try_first_estimates_when_full(socket: net.Socket) {
   expect_answers(socket, fill_with_streams(socket))
 }
 
+// Fills the server with layered streams, and gives each of them other layers after an estimate.
+fn try_changing_layers_when_full(socket: net.Socket) {
+  senders = fill_with_streams(socket, terms: "1 1 8 1 {layers_of(1)}")
+  if senders.is_empty() { panic("there was no room for any sender") }
+
+  for Sender { token, stream_count } in senders {
+    paused = "ok estimate 0 0\n{lines_of(stream_count, "0 paused")}"
+    expect_reply(socket, "estimate 0 {token} 0", paused)
+    for at in 0..stream_count {
+      (number, stream) = (max_streams + at, "{at.zero_pad(64)} 1 2 16 1 {layers_of(2)} hold=1")
+      expect_reply(socket, "register {number} {token} {stream}", "ok register {number}\n")
+    }
+
+    expect_reply(socket, "estimate 0 {token} 0", paused)
+  }
+
+  for turn, outcome in ["0 paused held", "16 running"] {
+    for Sender { token, stream_count } in senders {
+      answer = "ok estimate {turn + 1} 9000\n{lines_of(stream_count, outcome)}"
+      expect_reply(socket, "estimate {turn + 1} {token} 9000", answer)
+    }
+  }
+}
+
 // Fills the server, and then has it take all the memory that it still may: each sender remembers a
 // removal of the longest name, and the log of the estimates piles up.
 fn try_crowding_when_full(socket: net.Socket) {
@@ -121,8 +180,7 @@ fn expect_answers(socket: net.Socket, senders: [Sender]) {
 
   for number, (estimate, outcome) in [(0, "0 paused"), (10 * max_streams, "10 running")] {
     for sender in senders {
-      lines = List.filled_by(sender.stream_count, at => "{at.zero_pad(64)} {outcome}\n")
-      answer = "ok estimate {number} {estimate}\n{lines.join("")}"
+      answer = "ok estimate {number} {estimate}\n{lines_of(sender.stream_count, outcome)}"
       expect_reply(socket, "estimate {number} {sender.token} {estimate}", answer)
     }
   }
@@ -131,12 +189,12 @@ fn expect_answers(socket: net.Socket, senders: [Sender]) {
 data Sender { token: Text, stream_count: Size }
 
 // Opens senders and gives each all the streams that it may have, until the first `out_of_memory`.
-fn fill_with_streams(socket: net.Socket) -> List<Sender> {
+fn fill_with_streams(socket: net.Socket, terms: Str = "1 1 10 1") -> List<Sender> {
   var senders = List<Sender>()
   while ask_to_grow(socket, "open 0") is some(opened) {
     token = opened.trim().trim_prefix("ok open 0 ")
     for at in 0..max_streams {
-      if ask_to_grow(socket, "register {at} {token} {at.zero_pad(64)} 1 1 10 1") is none {
+      if ask_to_grow(socket, "register {at} {token} {at.zero_pad(64)} {terms}") is none {
         return senders + [Sender { token, stream_count: at }]
       }
     }
@@ -201,6 +259,7 @@ fn main() {
   port = settings.port("PORT") else panic("PORT isn't set")
   with_server(port, memory: "1G", () => {
     try_largest_sender(connect(port))
+    try_largest_layered_sender(connect(port))
     tasks.each_index(socket_count, at => {
       socket = connect(port)
       for serial in at..max_senders_per_address by socket_count {
@@ -212,7 +271,7 @@ fn main() {
   })
 
   // Each of these has a server of its own, so they run side by side.
-  tasks.each_index(5, at => {
+  tasks.each_index(6, at => {
     own_port = net.Port.of(port.number() + at) else panic("the next few ports are free too")
     socket = connect(own_port)
     match at {
@@ -220,6 +279,7 @@ fn main() {
       1 => with_server(own_port, memory: "64M", () => try_resuming_when_full(socket))
       2 => with_server(own_port, memory: "64M", () => try_first_estimates_when_full(socket))
       3 => with_server(own_port, memory: "16M", log: :pipe, () => try_crowding_when_full(socket))
+      4 => with_server(own_port, memory: "32M", () => try_changing_layers_when_full(socket))
       else => with_server(own_port, memory: "1G", log: :pipe, () => try_flooding_the_log(socket))
     }
   })
