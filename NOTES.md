@@ -19,8 +19,8 @@ None.
 9. Once the server has accepted my streams, each of my valid, new estimates is divided among them,
    however full it gets, for as long as my sender is open.
 10. A layered stream is always paused or at exactly one of its layers.
-11. A stream with a hold of `H` only rises after `H` answers in a row have held it, and is never held
-    more than `H` times in a row unless I lower its hold.
+11. A stream with a hold of `H` only rises after `H` answers in a row have held it, and is never
+    held more than `H` times in a row unless I lower its hold.
 12. A sender that never uses `layers=` or `hold=` gets exactly the answers that it got before them.
 
 ## Other rules
@@ -45,18 +45,19 @@ None.
   least for its weight, rounded up to a thousandth of a bit. Only a tie goes to the stream that was
   registered first, as it does among equal weights. So weights of 1 and 3 split 5 as 1 and 4, and a
   heavy stream can get a spare bit from each light one, which is about 200 bits a second at most.
-- A step to a layer is compared and tied as a spare bit is, by the rate that it leads to. If it doesn't
-  fit in what's left at its turn, that stream stays where it is and the others go on.
+- A step to a layer is compared and tied as a spare bit is, by the rate that it leads to. If it
+  doesn't fit in what's left at its turn, that stream stays where it is and the others go on.
 - A stream with a minimum of 0 can be `running` at a rate of 0.
 - Each estimate is divided afresh, so a paused stream with no hold resumes as soon as one has room
   for it.
-- A rise is only held if it fits at its turn, and any answer that doesn't hold a stream ends its run.
-  So a stream that's paused below a held one only begins its own wait once that one has resumed.
+- A rise is only held if it fits at its turn, and any answer that doesn't hold a stream ends its
+  run. So a stream that's paused below a held one only begins its own wait once that one has
+  resumed.
 - A stream that's held paused takes no room, so a later one of its priority may run in its place.
 - A minimum isn't a step. So a running stream that's registered again with a higher one gets it
   without waiting, and only the layers above that are held.
-- Registering a name again keeps its last rate and its run of held answers, even if it gains or loses
-  its layers or its hold. Removing it forgets them.
+- Registering a name again keeps its last rate and its run of held answers, even if it gains or
+  loses its layers or its hold. Removing it forgets them.
 - A repeated estimate gets its first answer even if the streams have changed since, and isn't logged
   again. A repeated `open` opens a second sender.
 - A datagram gets no reply if it's over 1,024 bytes, or doesn't begin with a verb and a number from
@@ -69,6 +70,6 @@ None.
   stream has none.
 - The log names a sender by its address and the first 8 characters of its token. If the log isn't
   read fast enough, lines are dropped and counted, and answers aren't held up.
-- The log gives each paused stream one of three reasons: it's `held paused`, it's `paused below a held
-  stream`, or else it's `paused for lack of capacity`. A stream that's held at a layer has no line of
-  its own.
+- The log gives each paused stream one of three reasons: it's `held paused`, it's
+  `paused below a held stream`, or else it's `paused for lack of capacity`. A stream that's held at
+  a layer has no line of its own.

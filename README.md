@@ -2,7 +2,8 @@
 
 A UDP service that divides each congestion estimate among a sender's media streams. Every stream
 gets its minimum first. The rest goes to the highest priority up to its maximums, then to the next,
-and by weight within a priority. If the minimums don't fit, the lowest priorities are paused.
+and by weight within a priority. If the minimums don't fit, the lowest priorities are paused. A
+video stream can list the layers that its encoder makes, and can be held steady on a wavering path.
 
 ## Running it
 
@@ -42,9 +43,9 @@ A request is one datagram of words, and so is its reply. `N` is a number that th
 | Request | Reply |
 |-|-|
 | `open N` | `ok open N TOKEN`. The token works from any port of the same IP address |
-| `register N TOKEN NAME PRIORITY MIN MAX WEIGHT` | `ok register N`. It replaces any stream of that name |
+| `register N TOKEN NAME PRIORITY MIN MAX WEIGHT [layers=R,R,...] [hold=H]` | `ok register N`. It replaces any stream of that name |
 | `remove N TOKEN NAME` | `ok remove N`, whether or not the stream was there |
-| `estimate N TOKEN RATE` | `ok estimate N RATE`, then a line for each stream: `NAME RATE running` or `NAME 0 paused` |
+| `estimate N TOKEN RATE` | `ok estimate N RATE`, then a line for each stream: `NAME RATE running` or `NAME 0 paused`, followed by `held` if it is |
 | `close N TOKEN` | `ok close N`, whether or not the sender was open |
 
 Rates are whole bits per second, up to 10^12. A priority is 0 to 255, and **a larger one is more
@@ -57,31 +58,71 @@ A refusal is `error VERB N REASON`, and changes nothing:
 
 | Reason | Meaning |
 |-|-|
-| `bad_request` | A word is missing, extra or out of range, or `MIN` is above `MAX` |
+| `bad_request` | A word is missing, extra or out of range, `MIN` is above `MAX`, or the layers don't rise from `MIN` to `MAX` |
 | `stale` | This `N` or a later one has been used. If the request is still wanted, send it with a new `N` |
 | `unknown_sender` | The sender was closed or silent for 5 minutes, or the server restarted. Open and register again |
 | `too_many_streams` | A sender can have 256 streams |
 | `too_many_senders` | There can be 20,000 senders, and 5,000 at one IP address |
-| `out_of_memory` | The server has no room for this `open`, or for a stream with a new name |
+| `out_of_memory` | The server has no room for this `open`, for a stream with a new name, or for more layers than a stream has |
 
 No other request is refused for lack of memory, so an estimate gets the same answer however full the
 server is. Its memory limit is `STET_MEMORY`, or else the container's or the machine's, and it stops
-growing 1.3 MB short of 70% of that. With every limit above reached it uses 0.9 GB, or 1.9 GB if every sender has
-also swapped all of its streams since its last estimate. `STET_MEMORY=3G` is enough for that.
+growing 2.6 MB short of 70% of that. With every limit above reached it uses 0.9 GB, or 1.2 GB if
+every stream has 8 layers. If every sender has also swapped all of its streams since its last
+estimate, those become 1.7 GB and 2.1 GB. `STET_MEMORY=3G` is enough for that.
+
+### Layers and holds
+
+A registration may end with either of these words or both, in either order. Registering a name again
+replaces both.
+
+**`layers=R,R,...`** gives the only rates that the stream can use: 1 to 8 of them, strictly rising,
+from `MIN` to `MAX`. Within a priority, what's left after the minimums goes in steps, of one bit for
+a plain stream and one layer for a layered one. The step that leaves its stream with the least for
+its weight goes first. If a step doesn't fit, that stream stays where it is, and the room goes to
+the others, to a lower priority, or unused.
+
+**`hold=H`** makes the stream wait for `H` answers before it rises. `H` is 0 to 1000, and 0 if it's
+left out. To rise is to resume after a pause, or to step to a layer above the last answer's rate.
+When a rise fits, the stream is held instead, unless each of its last `H` answers held it, and then
+it rises as far as it can. A held stream stays paused or at its layer, and others may use the room.
+Nothing runs below one that's held paused, even if the estimate covers every minimum. A fall, a
+pause, a running plain stream's rate and a stream's first answer never wait, and a copy of an
+estimate doesn't count.
+
+    token=$(ask open 1 | cut -d' ' -f4)
+    ask register 1 $token camera 1 150000 1500000 1 layers=150000,500000,1500000 hold=1
+
+| Request | The camera's line | Why |
+|-|-|-|
+| `ask estimate 1 $token 200000` | `camera 150000 running` | It's the highest layer that fits |
+| `ask estimate 2 $token 600000` | `camera 150000 running held` | The next layer fits, but has to wait |
+| `ask estimate 3 $token 2000000` | `camera 1500000 running` | It has waited, so it rises as far as it can |
+| `ask estimate 4 $token 100000` | `camera 0 paused` | A pause doesn't wait |
+| `ask estimate 5 $token 600000` | `camera 0 paused held` | Resuming does |
+| `ask estimate 6 $token 600000` | `camera 500000 running` | It has waited |
 
 ## What's proved
 
 For every division:
-- The rates add up to no more than the estimate, and to all of it unless every running stream is at
-  its maximum.
-- Each running stream gets at least its minimum and at most its maximum.
-- Nothing is paused if the estimate covers every minimum. A stream is only paused if one of a higher
-  priority is, or if its minimum doesn't fit beside those of the running streams. No stream runs
-  while one of a higher priority is paused.
-- No stream is above its minimum while a running one that's below its maximum has a higher priority,
-  or the same priority and less for its weight, give or take 1 bit per second in each rate.
+- The rates add up to no more than the estimate. If any is left over, every running plain stream is
+  at its maximum, and every layered one is at its top layer, is held, or needs more for its next.
+- Each running stream gets at least its minimum and at most its maximum, and a layered one gets
+  exactly one of its layers.
+- If the estimate covers every minimum, nothing is paused but a held stream and those below it. A
+  stream is only paused if it's held, if one of a higher priority is paused, or if its minimum
+  doesn't fit beside those of the running streams. No stream runs or is held while one of a higher
+  priority is paused.
+- No stream is above its minimum while a running plain one that's below its maximum has a higher
+  priority, or the same priority and less for its weight, give or take 1 bit per second in each
+  rate.
 - Within a priority, a bit that doesn't divide evenly goes to the stream that would then have the
-  least for its weight, as NOTES.md says, and in a tie to the one that's listed first.
+  least for its weight, as NOTES.md says, and in a tie to the one that's listed first. No layer is
+  reached ahead of a plain stream's bit that comes earlier by that rule.
+- A running stream only stops below a layer if that didn't fit at its turn, or if it did and the
+  stream is held.
+- A stream with a hold of `H` only rises after `H` answers in a row have held it, and an answer only
+  holds it if that makes at most `H` in a row. So a first answer, or a hold of 0, never holds one.
 
 For every request:
 - It's read just as it was written. Words that fit a row of the protocol's table are read as that
@@ -90,17 +131,19 @@ For every request:
 - It only reaches the sender that has both its token and its address. Nothing that it learns from
   the table of senders depends on another sender's streams. A token is 16 random bytes.
 - An open sender's new estimate is divided among the streams that it has, each exactly once, even if
-  memory is short. That division is passed to the log once.
-- A registration or a removal that's accepted changes just the stream that it names.
+  memory is short. That division is passed to the log once, and each stream remembers its line in
+  it.
+- A registration or a removal that's accepted changes just the stream that it names. A name that's
+  registered again keeps its last rate and its run of held answers, and a new one has neither.
 - A change or an estimate whose number isn't above the last of its kind changes no stream. A copy of
   the last gets the same reply while its sender is open. Any other is refused.
 - A refusal changes nothing. An accepted change or estimate ends a sender's silence, and a refused
   one doesn't.
 - It's only refused for a reason that's true. For `out_of_memory`, that means that memory was short,
-  and that it was an `open` or registered a name that its sender didn't have. A random token that's
-  already in use would count as `too_many_senders`.
-- An app that splits an answer into lines and words finds each stream's name, rate and state as they
-  were divided, and those rates add up to no more than the estimate.
+  and that it was an `open`, registered a name that its sender didn't have, or gave a stream more
+  layers than it had. A random token that's already in use would count as `too_many_senders`.
+- An app that splits an answer into lines and words finds each stream's name, rate and state, and
+  whether it's held, as they were divided. Those rates add up to no more than the estimate.
 
 For the table of senders:
 - It keeps both limits on senders, and only turns a new token away if one of them has been reached.
@@ -128,11 +171,12 @@ the other tests cover:
 - That requests which race are answered as if they came one at a time.
 - The order of an answer's lines, and so which of two streams of one priority is paused or wins a
   tie.
+- That a paused stream is only held if its minimum fits at its turn.
 - That a datagram's bytes are passed on from the socket, that a long one is dropped, and the text of
   the reply to `open`.
 - Noticing that memory is short, and that an `open` is then refused. That the requests which are
-  still accepted don't make a sender larger, apart from the one name in its last change, and that a
-  full server still has room to reply.
+  still accepted don't make a sender larger, apart from the name and layers in its last change,
+  and that a full server still has room to reply.
 - That the sweep for silent senders runs.
 - The text of the log, and that a log which isn't read doesn't hold up answers.
 
