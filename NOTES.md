@@ -1,7 +1,11 @@
 # Notes
 
 ## Open questions about the spec
-None.
+- **What should a cap below a stream's minimum do?** No answer could keep every rule. Running the
+  stream would break rule 2 or 13, and pausing it would break rule 3 and stop every stream below it.
+  So for now that `cap` is refused as a `bad_request`, as a `MAX` below `MIN` is. So is a
+  registration whose `MIN` is above the stream's cap. If you'd rather have such a stream run at its
+  minimum, or be paused, then rule 13 or rule 3 needs an exception.
 
 ## Rules that must always hold
 1. The rates in an answer never add up to more than its estimate.
@@ -10,8 +14,9 @@ None.
    That's the one exception to this promise, here and in SPEC.md. The answer names each paused
    stream, and no stream runs while one of a higher priority is paused.
 4. Capacity that a running stream could use isn't left over. It goes to higher priorities first, and
-   by weight within a priority. A stream can't use it if its next layer doesn't fit or is held.
-5. An answer lists each of my streams exactly once. A registration or removal is wholly in a
+   by weight within a priority. A stream can't use it if that would take it above its cap, or if its
+   next layer doesn't fit or is held.
+5. An answer lists each of my streams exactly once. A registration, removal or cap is wholly in a
    division or wholly out of it.
 6. A late or repeated datagram never undoes a newer one.
 7. Nobody else can see or change my streams.
@@ -21,7 +26,11 @@ None.
 10. A layered stream is always paused or at exactly one of its layers.
 11. A stream with a hold of `H` only rises after `H` answers in a row have held it, and is never
     held more than `H` times in a row unless I lower its hold.
-12. A sender that never uses `layers=` or `hold=` gets exactly the answers that it got before them.
+12. A sender that never uses `layers=`, `hold=` or `cap` gets exactly the answers that it got before
+    them.
+13. While a stream has a cap, no new answer gives it more than that.
+14. Lifting a cap leaves the stream with just the terms that I last registered.
+15. A `cap` is never refused for lack of memory.
 
 ## Other rules
 - Nothing runs below a paused stream, even a stream whose minimum would fit or is 0, and even if the
@@ -58,6 +67,10 @@ None.
   without waiting, and only the layers above that are held.
 - Registering a name again keeps its last rate and its run of held answers, even if it gains or
   loses its layers or its hold. Removing it forgets them.
+- A running plain stream never waits, so it rises at once when its cap is raised or lifted.
+- An answer that doesn't hold a stream because its next layer is above its cap ends its run. A cap
+  that's lifted again before the next new estimate has no effect.
+- A cap above a stream's maximum is kept, and applies if the stream is registered with a higher one.
 - A repeated estimate gets its first answer even if the streams have changed since, and isn't logged
   again. A repeated `open` opens a second sender.
 - A datagram gets no reply if it's over 1,024 bytes, or doesn't begin with a verb and a number from
@@ -67,7 +80,7 @@ None.
 - Only an accepted request ends a sender's silence. Silent senders are looked for every 10 seconds.
 - A name that has been removed is new if it's registered again. So it goes last, and is refused when
   memory is short. So is a registration that gives a stream more layers than it has, where a plain
-  stream has none.
+  stream has none. Layers above its cap count.
 - The log names a sender by its address and the first 8 characters of its token. If the log isn't
   read fast enough, lines are dropped and counted, and answers aren't held up.
 - The log gives each paused stream one of three reasons: it's `held paused`, it's
