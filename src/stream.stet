@@ -40,6 +40,20 @@ pub data Stream {
 
 pub fn Stream.is_plain(self) -> Bool { @layers.is_empty() }
 
+// No rate would suit a stream whose cap was below its minimum.
+pub fn allows_minimum(cap: Rate?, minimum: Rate) -> Bool {
+  cap is not some(rate) or minimum <= rate
+}
+
+// The stream as it's divided under a cap. It has no rate above the cap, and keeps all the others.
+pub fn Stream.capped_at(take self, cap: Rate) -> Stream {
+  require @minimum <= cap
+
+  if @maximum <= cap { return self }
+  layers = @layers.filter(layer => layer <= cap)
+  Stream { ..self, maximum: layers.last() else cap, layers }
+}
+
 pub fn spans(layers: [Rate], minimum: Rate, maximum: Rate) -> Bool {
   layers.is_empty() or (layers[0] == minimum and layers[layers.size - 1] == maximum)
 }
