@@ -6,7 +6,8 @@
 import ./answer { Answer, Line, total_of }
 import ./division { Division }
 import ./holding { Entrant }
-import ./stream { Name, Rate, Stream }
+import ./registered { Registered }
+import ./stream { Name, Rate, Stream, allows_minimum }
 import ./stream_table { StreamTable }
 
 pub const max_streams = 256
@@ -37,42 +38,54 @@ pub type Sender {
   claim if @last_estimate is some(last) { total_of(@streams.answered()) <= last.estimate }
   claim has_distinct_names(@streams.current())
 
-spec fn has_distinct_names(entrants: [Entrant]) -> Bool {
-  entrants.all_distinct(entrant => entrant.stream.name)
+spec fn has_distinct_names(streams: [Registered]) -> Bool {
+  streams.all_distinct(each => each.stream.name)
 }
 
 // `after` has the stream that was registered and not the one that was removed, and all the others
-// are as they were. A name that's registered again keeps its place and what its last answer gave
-// it. A new one goes last, and has had no answer.
-spec fn is_applied(change: Change, before: [Entrant], after: [Entrant]) -> Bool {
+// are as they were. A name that's registered again keeps its place, its cap and what its last
+// answer gave it. A new one goes last, with no cap, and has had no answer.
+spec fn is_applied(change: Change, before: [Registered], after: [Registered]) -> Bool {
   match change {
     :register(stream) => {
       at = before.find_where(other => other.stream.name == stream.name) else before.size
+      cap = if at < before.size { before[at].cap } else { none }
       last = if at < before.size { before[at].last } else { none }
-      after.find(Entrant { stream, last }) == at
+      allows_minimum(cap, stream.minimum)
+        and after.find(Registered { stream, cap, last }) == at
         and without(after, stream.name) == without(before, stream.name)
     }
     :remove(name) => after == without(before, name)
   }
 }
 
-spec fn without(entrants: [Entrant], name: Str) -> [Entrant] {
-  entrants.filter(entrant => entrant.stream.name != name)
+spec fn without(streams: [Registered], name: Str) -> [Registered] {
+  streams.filter(each => each.stream.name != name)
 }
 
 // Each stream is as it was, and now remembers its line in the answer, which kept its hold.
-spec fn keeps_holds(before: [Entrant], after: [Entrant], lines: [Line]) -> Bool {
-  after.size == before.size and every at, entrant in before {
-    after[at].stream == entrant.stream
+spec fn keeps_holds(before: [Registered], after: [Registered], lines: [Line]) -> Bool {
+  after.size == before.size and every at, each in before {
+    after[at].stream == each.stream
+      and after[at].cap == each.cap
       and after[at].last is some(outcome)
-      and lines.has(Line { name: entrant.stream.name, outcome })
-      and entrant.keeps_its_hold(outcome)
+      and lines.has(Line { name: each.stream.name, outcome })
+      and Entrant { stream: each.stream, last: each.last }.keeps_its_hold(outcome)
   }
 }
 
 // The change registers a name that the sender doesn't have.
 spec fn Sender.is_added_to(self, change: Change) -> Bool {
   change is :register(stream) and @streams.current().all(other => other.stream.name != stream.name)
+}
+
+// The change would leave a stream with a cap below its minimum.
+pub spec fn Sender.is_crossed_by(self, change: Change) -> Bool {
+  change is :register(stream) and @named(stream.name)?.cap is some(cap) and cap < stream.minimum
+}
+
+spec fn Sender.named(self, name: Str) -> Registered? {
+  @streams.current().first_where(each => each.stream.name == name)
 }
 
 // The change registers a new name, or gives a stream more layers than it has.
@@ -84,11 +97,12 @@ pub spec fn Sender.is_grown_by(self, change: Change) -> Bool {
 
 // `answer` divides this estimate among the streams that the sender has now.
 pub spec fn Sender.is_divided_by(self, answer: Answer, estimate: Rate) -> Bool {
-  answer == division.divide(@streams.current(), estimate).answer()
+  answer == division.divide(@streams.entrants(), estimate).answer()
 }
 
 // A change that isn't newer than the last is only accepted if it's a copy of it. A newer one is
-// only refused if it would add a stream to a full sender, or grow one while memory is short.
+// only refused if it would put a cap below a minimum, add a stream to a full sender, or grow one
+// while memory is short.
 pub spec fn Sender.refusal_of_change(
   self,
   number: Size,
@@ -97,6 +111,7 @@ pub spec fn Sender.refusal_of_change(
 ) -> Refusal? {
   if @last_change == NumberedChange { number, change } { return none }
   if @last_change is some(last) and number <= last.number { return :stale }
+  if @is_crossed_by(change) { return :bad_request }
   if @is_added_to(change) and @streams.current().size == max_streams { return :too_many_streams }
   if @is_grown_by(change) and not may_grow { :out_of_memory } else { none }
 }
@@ -162,7 +177,8 @@ pub fn Sender.apply(edit self, number: Size, change: Change, may_grow: Bool) fai
   }
 
   spec has_room = may_grow and (old @streams).current().size < max_streams
-  claim if is_new and (has_room or not (old self).is_grown_by(change)) { succeeds }
+  spec is_valid = not (old self).is_crossed_by(change)
+  claim if is_new and is_valid and (has_room or not (old self).is_grown_by(change)) { succeeds }
   claim if succeeds { @last_change == NumberedChange { number, change } }
   claim @last_estimate == old @last_estimate and @streams.answered() == (old @streams).answered()
 
@@ -186,12 +202,13 @@ pub fn Sender.apply(edit self, number: Size, change: Change, may_grow: Bool) fai
   @last_change = NumberedChange { number, change }
 }
 
-// Registering a name again replaces its stream.
+// Registering a name again replaces its stream, and keeps its cap.
 fn register(edit streams: StreamTable, stream: Stream, may_grow: Bool) fails Refusal {
-  proof replacing_keeps_others(streams.current(), stream)
   if streams.get(stream.name) is some(known) {
+    if not allows_minimum(known.cap, stream.minimum) { fail :bad_request }
     if stream.layers.size > known.stream.layers.size and not may_grow { fail :out_of_memory }
-    streams.replace(stream)
+    proof replacing_keeps_others(streams.current(), Registered { ..known, stream })
+    streams.replace(stream, known.cap)
     return
   }
 
@@ -200,11 +217,10 @@ fn register(edit streams: StreamTable, stream: Stream, may_grow: Bool) fails Ref
   streams.add(stream)
 }
 
-proof fn replacing_keeps_others(entrants: [Entrant], stream: Stream) {
-  claim if entrants.find_where(other => other.stream.name == stream.name) is some(at) {
-    replacement = Entrant { stream, last: entrants[at].last }
-    without(entrants[..at] + [replacement] + entrants[at + 1..], stream.name)
-      == without(entrants, stream.name)
+proof fn replacing_keeps_others(streams: [Registered], replacement: Registered) {
+  spec name = replacement.stream.name
+  claim if streams.find_where(other => other.stream.name == name) is some(at) {
+    without(streams[..at] + [replacement] + streams[at + 1..], name) == without(streams, name)
   }
 }
 
@@ -214,8 +230,8 @@ pub fn Sender.divide(edit self, number: Size, estimate: Rate) -> Response fails 
     succeeds
       and result.division is some(made)
       and result.answer == made.answer()
-      and is_permutation(made.entrants(), (old @streams).current())
-      and division.pauses_only_when_short((old @streams).current(), made.paused, estimate)
+      and is_permutation(made.entrants(), (old @streams).entrants())
+      and division.pauses_only_when_short((old @streams).entrants(), made.paused, estimate)
   } else {
     self == old self
   }
@@ -246,11 +262,11 @@ pub fn Sender.divide(edit self, number: Size, estimate: Rate) -> Response fails 
     fail :stale
   }
 
-  made = division.divide(@streams.current(), estimate)
+  made = division.divide(@streams.entrants(), estimate)
   answer = made.answer()
   @last_estimate = NumberedEstimate { number, estimate }
   spec before = @streams.current()
-  proof names_are_answered(before, made, answer.lines)
+  proof names_are_answered(@streams.entrants(), made, answer.lines)
   @streams.record(answer.lines)
   proof holds_are_kept(before, @streams.current(), made.entrants(), answer.lines)
   Response { answer, division: made }
@@ -267,15 +283,22 @@ proof fn names_are_answered(entrants: [Entrant], made: Division, lines: [Line]) 
 }
 
 // The line that has a stream's name is that stream's, since no other has the name.
-proof fn holds_are_kept(before: [Entrant], after: [Entrant], listed: [Entrant], lines: [Line]) {
-  require has_distinct_names(before), is_permutation(listed, before), lines.size == listed.size
+proof fn holds_are_kept(
+  before: [Registered],
+  after: [Registered],
+  listed: [Entrant],
+  lines: [Line],
+) {
+  require has_distinct_names(before),
+    is_permutation(listed, before.map(each => each.entrant())),
+    lines.size == listed.size
   require every at in 0..lines.size {
     lines[at].name == listed[at].stream.name and listed[at].keeps_its_hold(lines[at].outcome)
   }
 
-  require after.map(entrant => entrant.stream) == before.map(entrant => entrant.stream)
-  require every entrant in after {
-    entrant.last is some(outcome) and lines.has(Line { name: entrant.stream.name, outcome })
+  require after.map(each => (each.stream, each.cap)) == before.map(each => (each.stream, each.cap))
+  require every each in after {
+    each.last is some(outcome) and lines.has(Line { name: each.stream.name, outcome })
   }
 
   claim keeps_holds(before, after, lines)

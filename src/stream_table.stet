@@ -1,14 +1,26 @@
 // A sender's streams as they are now, and what its last answer gave them.
 //
-// A stream's row has room for both from the moment that it's registered. So only a new name or more
-// layers take more memory, and an estimate never does.
+// A stream's row has room for both, and for a cap, from the moment that it's registered. So only a
+// new name or more layers take more memory, and an estimate or a cap never does.
 import ./answer { Line, Outcome }
 import ./holding { Entrant }
-import ./stream { Hold, Layers, Name, Rate, Stream, max_weight }
+import ./registered { Registered }
+import ./stream { Hold, Layers, Name, Rate, Stream, allows_minimum, max_weight }
 
 // A stream without its name. There can be millions, so the small numbers are narrow and come first.
-data Terms { priority: u8, weight: u16, hold: Hold, minimum: Rate, maximum: Rate, layers: Layers }
-  where 1 <= weight <= max_weight and minimum <= maximum and stream.spans(layers, minimum, maximum)
+data Terms {
+  priority: u8,
+  weight: u16,
+  hold: Hold,
+  minimum: Rate,
+  maximum: Rate,
+  cap: Rate?,
+  layers: Layers,
+}
+  where 1 <= weight <= max_weight
+    and minimum <= maximum
+    and stream.spans(layers, minimum, maximum)
+    and allows_minimum(cap, minimum)
 
 // `place` is the position of the stream's line in the answer.
 data Answered { place: Size, outcome: Outcome }
@@ -24,15 +36,17 @@ pub type StreamTable { rows: List<Row> }
   // No row outlasts its use.
   claim every row in @rows { row.current is not none or row.answered is not none }
 
-fn Terms.of(stream: Stream) -> Terms {
+fn Terms.of(stream: Stream, cap: Rate?) -> Terms {
+  proved require allows_minimum(cap, stream.minimum)
+
   Stream { name: _, priority, minimum, maximum, weight, layers, hold } = stream
-  Terms { priority: u8(priority), weight: u16(weight), hold, minimum, maximum, layers }
+  Terms { priority: u8(priority), weight: u16(weight), hold, minimum, maximum, cap, layers }
 }
 
-fn Row.entrant(self) -> Entrant? {
-  Terms { priority, weight, hold, minimum, maximum, layers } = try @current
+fn Row.registered(self) -> Registered? {
+  Terms { priority, weight, hold, minimum, maximum, cap, layers } = try @current
   stream = Stream { name: @name, priority, minimum, maximum, weight, layers, hold }
-  Entrant { stream, last: @answered?.outcome }
+  Registered { stream, cap, last: @answered?.outcome }
 }
 
 fn Row.placed_line(self) -> PlacedLine? {
@@ -46,7 +60,7 @@ fn in_order(placed: [PlacedLine]) -> List<Line> {
 
 fn Row.is_current(self, name: Str) -> Bool { @current is not none and @name == name }
 
-spec fn current_in(rows: [Row]) -> [Entrant] { rows.filter_map(row => row.entrant()) }
+spec fn current_in(rows: [Row]) -> [Registered] { rows.filter_map(row => row.registered()) }
 
 spec fn answered_in(rows: [Row]) -> [PlacedLine] { rows.filter_map(row => row.placed_line()) }
 
@@ -60,9 +74,17 @@ proof fn splits_at(rows: [Row], at: Int) {
 
 pub fn StreamTable.new() -> StreamTable { StreamTable { rows: [] } }
 
-pub fn StreamTable.current(self) -> List<Entrant> { @rows.filter_map(row => row.entrant()) }
+pub fn StreamTable.current(self) -> List<Registered> { @rows.filter_map(row => row.registered()) }
 
-pub spec fn StreamTable.streams(self) -> [Stream] { @current().map(entrant => entrant.stream) }
+// Each stream, with its cap.
+pub spec fn StreamTable.streams(self) -> [(Stream, Rate?)] {
+  @current().map(each => (each.stream, each.cap))
+}
+
+// The current streams as they enter a division.
+pub fn StreamTable.entrants(self) -> List<Entrant> {
+  @rows.filter_map(row => (try row.registered()).entrant())
+}
 
 // The lines of the last answer.
 pub fn StreamTable.answered(self) -> List<Line> {
@@ -79,10 +101,9 @@ fn StreamTable.find(self, name: Str) -> Size? {
   claim if result is some(at) {
     at < @rows.size
       and @rows[at].is_current(name)
-      and @current().find_where(entrant => entrant.stream.name == name)
-        == current_in(@rows[..at]).size
+      and @current().find_where(each => each.stream.name == name) == current_in(@rows[..at]).size
   } else {
-    @current().all(entrant => entrant.stream.name != name)
+    @current().all(each => each.stream.name != name)
   }
 
   at = try @rows.find_where(row => row.is_current(name))
@@ -90,32 +111,34 @@ fn StreamTable.find(self, name: Str) -> Size? {
   at
 }
 
-pub fn StreamTable.get(self, name: Str) -> Entrant? {
-  claim result == @current().first_where(entrant => entrant.stream.name == name)
+pub fn StreamTable.get(self, name: Str) -> Registered? {
+  claim result == @current().first_where(each => each.stream.name == name)
 
   at = try @find(name)
   proof splits_at(@rows, at)
-  @rows[at].entrant()
+  @rows[at].registered()
 }
 
 pub fn StreamTable.add(edit self, stream: Stream) {
-  claim @current() == (old self).current() + [Entrant { stream, last: none }]
+  claim @current() == (old self).current() + [Registered { stream, cap: none, last: none }]
   claim @answered() == (old self).answered()
 
-  @rows.push(Row { name: stream.name, current: Terms.of(stream), answered: none })
+  @rows.push(Row { name: stream.name, current: Terms.of(stream, cap: none), answered: none })
 }
 
-// The stream keeps what its last answer gave it.
-pub fn StreamTable.replace(edit self, stream: Stream) {
+// The stream keeps its place, and what its last answer gave it.
+pub fn StreamTable.replace(edit self, stream: Stream, cap: Rate?) {
+  proved require allows_minimum(cap, stream.minimum)
   proved require @current().any(other => other.stream.name == stream.name)
   spec before = (old self).current()
   claim before.find_where(other => other.stream.name == stream.name) is some(at)
-    and @current() == before[..at] + [Entrant { stream, last: before[at].last }] + before[at + 1..]
+    and @current()
+      == before[..at] + [Registered { stream, cap, last: before[at].last }] + before[at + 1..]
   claim @answered() == (old self).answered()
 
   at = @find(stream.name) else panic("only a stream that's there is replaced")
   proof splits_at(@rows, at)
-  @rows[at].current = Terms.of(stream)
+  @rows[at].current = Terms.of(stream, cap)
   proof splits_at(@rows, at)
 }
 
@@ -146,13 +169,13 @@ pub fn StreamTable.remove(edit self, name: Str) {
 pub fn StreamTable.record(edit self, lines: [Line]) {
   proved require is_permutation(
     lines.map(line => line.name),
-    @current().map(entrant => entrant.stream.name),
+    @current().map(each => each.stream.name),
   )
-  proved require @current().all_distinct(entrant => entrant.stream.name)
+  proved require @current().all_distinct(each => each.stream.name)
   claim @answered() == lines
   claim @streams() == (old self).streams()
-  claim every entrant in @current() {
-    entrant.last is some(outcome) and lines.has(Line { name: entrant.stream.name, outcome })
+  claim every each in @current() {
+    each.last is some(outcome) and lines.has(Line { name: each.stream.name, outcome })
   }
 
   var places = Map<Str, Size>()
@@ -182,8 +205,11 @@ pub fn StreamTable.record(edit self, lines: [Line]) {
 
   proof each_is_current(@rows)
   proof each_is_answered(@rows)
-  prove every i in 0..before.size { @current()[i].stream == before[i].stream }
-  proof permutation_size(lines.map(line => line.name), before.map(entrant => entrant.stream.name))
+  prove every i in 0..before.size {
+    @current()[i].stream == before[i].stream and @current()[i].cap == before[i].cap
+  }
+
+  proof permutation_size(lines.map(line => line.name), before.map(each => each.stream.name))
   proof order_is_restored(answered_in(@rows), lines)
 }
 
@@ -194,7 +220,7 @@ spec fn Row.is_answered_by(self, lines: [Line]) -> Bool {
 proof fn each_is_current(rows: [Row]) {
   require every row in rows { row.current is not none }
   claim current_in(rows).size == rows.size
-  claim every at in 0..rows.size { rows[at].entrant() == current_in(rows)[at] }
+  claim every at in 0..rows.size { rows[at].registered() == current_in(rows)[at] }
 
   if rows.size > 0 { each_is_current(rows[..rows.size - 1]) }
 }
