@@ -350,6 +350,8 @@ test "streams that are changed or removed when memory is short are divided as th
 
 const audio = "audio 2 32000 64000 1"
 const screen = "screen 1 300000 4000000 3"
+const camera = "camera 1 150000 2500000 1"
+const file = "file 0 0 10000000 1"
 const plain_camera = "camera 1 150000 1500000 1"
 const layered_terms = "1 150000 1500000 1 layers=150000,500000,1500000"
 const layered_camera = "camera {layered_terms}"
@@ -513,6 +515,138 @@ test "the log doesn't blame capacity for a held stream, or for one that's below 
       "warn: held paused {sender} stream=\"small\" {numbers} priority=1 minimum=10",
       "warn: paused below a held stream {sender} stream=\"file\" {numbers} priority=0 minimum=5",
     ]
+  })
+}
+
+test "what a capped stream can't use goes to the others, and then to a lower priority" {
+  with_server(() => {
+    var app = App([audio, camera, screen])
+    first = "audio 64000 running"
+    expect app.estimate(2064000) == "{first}, camera 500000 running, screen 1500000 running"
+    app.change("cap", "screen 600000")
+    expect app.estimate(2064000) == "{first}, camera 1400000 running, screen 600000 running"
+    app.change("cap", "camera 200000")
+    both_capped = "{first}, camera 200000 running, screen 600000 running"
+    expect app.estimate(2064000) == both_capped
+    app.change("register", file)
+    expect app.estimate(2064000) == "{both_capped}, file 1200000 running"
+    app.change("cap", "screen none")
+    expect app.estimate(2064000)
+      == "{first}, camera 200000 running, screen 1800000 running, file 0 running"
+  })
+}
+
+test "a cap replaces the one before it, and never raises a maximum" {
+  with_server(() => {
+    var app = App([camera])
+    app.change("cap", "camera none")
+    app.change("cap", "camera 1000000")
+    expect app.estimate(9000000) == "camera 1000000 running"
+    expect app.estimate(700000) == "camera 700000 running"
+    app.change("cap", "camera 2000000")
+    expect app.estimate(9000000) == "camera 2000000 running"
+    app.change("cap", "camera 3000000")
+    expect app.estimate(9000000) == "camera 2500000 running"
+  })
+}
+
+test "a layered camera gets the highest layer within its cap" {
+  with_server(() => {
+    var app = App([layered_camera, file])
+    app.change("cap", "camera 1499999")
+    expect app.estimate(2000000) == "camera 500000 running, file 1500000 running"
+    app.change("cap", "camera 1500000")
+    expect app.estimate(2000000) == "camera 1500000 running, file 500000 running"
+    app.change("cap", "camera 499999")
+    expect app.estimate(2000000) == "camera 150000 running, file 1850000 running"
+  })
+}
+
+test "a camera falls to its cap at once, and is only held once the cap is lifted" {
+  with_server(() => {
+    var app = App(["{layered_camera} hold=2"])
+    expect app.estimate(2000000) == "camera 1500000 running"
+    app.change("cap", "camera 800000")
+    for _ in 0..3 { expect app.estimate(2000000) == "camera 500000 running" }
+    app.change("cap", "camera none")
+    for _ in 0..2 { expect app.estimate(2000000) == "camera 500000 running held" }
+    expect app.estimate(2000000) == "camera 1500000 running"
+  })
+}
+
+test "registering a stream again keeps its cap, and removing it forgets the cap" {
+  with_server(() => {
+    var app = App([camera])
+    app.change("cap", "camera 400000")
+    app.change("register", "camera 1 200000 3000000 5")
+    expect app.estimate(9000000) == "camera 400000 running"
+    app.change("cap", "camera none")
+    expect app.estimate(9000000) == "camera 3000000 running"
+    app.change("cap", "camera 400000")
+    app.change("remove", "camera")
+    app.change("register", camera)
+    expect app.estimate(9000000) == "camera 2500000 running"
+  })
+}
+
+test "a cap is numbered with the other changes, and doesn't alter a repeated estimate" {
+  with_server(() => {
+    token = App([camera]).token
+    first_answer = "ok estimate 1 2000000\ncamera 2000000 running\n"
+    expect send("estimate 1 {token} 2000000") == first_answer
+    for _ in 0..2 { expect send("cap 3 {token} camera 400000") == "ok cap 3\n" }
+    expect send("cap 2 {token} camera none") == "error cap 2 stale\n"
+    expect send("cap 3 {token} camera 500000") == "error cap 3 stale\n"
+    expect send("remove 3 {token} camera") == "error remove 3 stale\n"
+    expect send("estimate 1 {token} 2000000") == first_answer
+    expect send("estimate 2 {token} 2000000") == "ok estimate 2 2000000\ncamera 400000 running\n"
+  })
+}
+
+test "a cap is refused for a wrong name, word or address, but not for lack of memory" {
+  with_server(() => {
+    token = App([camera]).token
+    run_short_of_memory()
+    for words in ["screen 400000", "screen none"] {
+      expect send("cap 2 {token} {words}") == "error cap 2 unknown_stream\n"
+    }
+
+    for words in ["camera", "camera 400000 1", "camera -1", "camera 1000000000001", "camera off"] {
+      expect send("cap 2 {token} {words}") == "error cap 2 bad_request\n"
+    }
+
+    expect send_from(host("thief"), "cap 2 {token} camera 300000") == "error cap 2 unknown_sender\n"
+    expect send("cap 2 {token} camera 400000") == "ok cap 2\n"
+    expect send("estimate 1 {token} 2000000") == "ok estimate 1 2000000\ncamera 400000 running\n"
+  })
+}
+
+test "a cap and a minimum may meet, but neither may pass the other" {
+  with_server(() => {
+    var app = App([each(camera, layered_camera), file])
+    for rate in [0, 149999] {
+      expect send("cap 3 {app.token} camera {rate}") == "error cap 3 bad_request\n"
+    }
+
+    app.change("cap", "camera 150000")
+    expect send("register 4 {app.token} camera 1 150001 900000 1")
+      == "error register 4 bad_request\n"
+    expect app.estimate(2000000) == "camera 150000 running, file 1850000 running"
+    app.change("cap", "camera none")
+    app.change("register", "camera 1 150001 900000 1")
+    app.change("cap", "file 0")
+    expect app.estimate(2000000) == "camera 900000 running, file 0 running"
+  })
+}
+
+test "a capped stream keeps its place and its run of held answers" {
+  with_server(() => {
+    var app = App(["{layered_camera} hold=2", "still 1 5 5 1"])
+    expect app.estimate(200000) == "camera 150000 running, still 5 running"
+    expect app.estimate(2000000) == "camera 150000 running held, still 5 running"
+    app.change("cap", "camera 500000")
+    expect app.estimate(2000000) == "camera 150000 running held, still 5 running"
+    expect app.estimate(2000000) == "camera 500000 running, still 5 running"
   })
 }
 

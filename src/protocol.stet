@@ -4,7 +4,7 @@ import ./registry { Token }
 import ./sender { Change, Refusal }
 import ./stream { Hold, Layers, Name, Priority, Rate, Stream, Weight }
 
-pub type Verb = open | register | remove | estimate | close
+pub type Verb = open | register | remove | cap | estimate | close
 
 pub type Command = open | change(Token, Change) | estimate(Token, Rate) | close(Token)
 
@@ -53,6 +53,10 @@ spec fn spells_layers(word: [u8], layers: [Rate]) -> Bool {
   rates.size == layers.size and every at in 0..rates.size { spells(rates[at], layers[at]) }
 }
 
+spec fn spells_cap(word: [u8], cap: Rate?) -> Bool {
+  if cap is some(rate) { spells(word, rate) } else { word == "none" }
+}
+
 // These are the requests in README.md's table. `arguments` are the words after the number.
 spec fn spells_command(verb: [u8], arguments: [[u8]], command: Command) -> Bool {
   match command {
@@ -63,6 +67,11 @@ spec fn spells_command(verb: [u8], arguments: [[u8]], command: Command) -> Bool 
       and spells_stream(arguments[1..], stream)
     :change(token, :remove(name)) =>
       verb == "remove" and arguments.size == 2 and arguments[0] == token and arguments[1] == name
+    :change(token, :cap(name, cap)) => verb == "cap"
+      and arguments.size == 3
+      and arguments[0] == token
+      and arguments[1] == name
+      and spells_cap(arguments[2], cap)
     :estimate(token, rate) => verb == "estimate"
       and arguments.size == 2
       and arguments[0] == token
@@ -105,6 +114,10 @@ fn parse_command(verb: Verb, arguments: [Str]) -> Command? {
       :change(try Token.of(token), :register(try parse_stream(arguments[1..])))
     }
     (:remove, [token, name]) => :change(try Token.of(token), :remove(try Name.of(name)))
+    (:cap, [token, name, word]) => {
+      cap: Rate? = if word == "none" { none } else { try parse_rate(word) }
+      :change(try Token.of(token), :cap(try Name.of(name), cap))
+    }
     (:estimate, [token, rate]) => :estimate(try Token.of(token), try parse_rate(rate))
     (:close, [token]) => :close(try Token.of(token))
     else => none

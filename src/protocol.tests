@@ -20,6 +20,12 @@ test "a registration is read as it was written" (number: Size, stream: Stream) {
   expect (parse("register {number} {any_token} {terms} {layers_word}") == expected) == (hold == 0)
 }
 
+test "a cap is read as it was written" (number: Size, name: Name, rate: Rate) {
+  expect command_in("cap {number} {any_token} {name} {rate}")
+    == :change(any_token, :cap(name, rate))
+  expect command_in("cap {number} {any_token} {name} none") == :change(any_token, :cap(name, none))
+}
+
 // The claims take their limits from the types, so these are README.md's.
 test "the largest and smallest values are accepted" {
   name = "azAZ09-_.".pad_end(64, 'x')
@@ -30,6 +36,8 @@ test "the largest and smallest values are accepted" {
   expect command_in("register 0 {any_token} a 0 0 {rate} 1 layers=0,1,2,3,4,5,6,{rate}") is not none
   expect command_in("register 0 {any_token} a 0 0 0 1 hold=0") is not none
   expect command_in("register 0 {any_token} a 0 0 0 1 hold=1000") is not none
+  expect command_in("cap 0 {any_token} {name} {rate}") is not none
+  expect command_in("cap 0 {any_token} a 0") is not none
   expect command_in("estimate 0 {any_token} {rate}") == :estimate(any_token, rate)
   expect parse("open {1 << 56}")?.number == 1 << 56
   expect parse("open {(1 << 56) + 1}") is none

@@ -12,11 +12,13 @@ import ./stream_table { StreamTable }
 
 pub const max_streams = 256
 
-pub type Change = register(Stream) | remove(Name)
+// A cap of none lifts the stream's cap.
+pub type Change = register(Stream) | remove(Name) | cap(Name, Rate?)
 
 pub type Refusal =
   | bad_request
   | unknown_sender
+  | unknown_stream
   | stale
   | too_many_senders
   | too_many_streams
@@ -44,7 +46,8 @@ spec fn has_distinct_names(streams: [Registered]) -> Bool {
 
 // `after` has the stream that was registered and not the one that was removed, and all the others
 // are as they were. A name that's registered again keeps its place, its cap and what its last
-// answer gave it. A new one goes last, with no cap, and has had no answer.
+// answer gave it. A new one goes last, with no cap, and has had no answer. A cap changes
+// nothing but its stream's cap.
 spec fn is_applied(change: Change, before: [Registered], after: [Registered]) -> Bool {
   match change {
     :register(stream) => {
@@ -56,6 +59,9 @@ spec fn is_applied(change: Change, before: [Registered], after: [Registered]) ->
         and without(after, stream.name) == without(before, stream.name)
     }
     :remove(name) => after == without(before, name)
+    :cap(name, cap) => before.find_where(other => other.stream.name == name) is some(at)
+      and allows_minimum(cap, before[at].stream.minimum)
+      and after == before[..at] + [Registered { ..before[at], cap }] + before[at + 1..]
   }
 }
 
@@ -80,8 +86,17 @@ spec fn Sender.is_added_to(self, change: Change) -> Bool {
 }
 
 // The change would leave a stream with a cap below its minimum.
-pub spec fn Sender.is_crossed_by(self, change: Change) -> Bool {
-  change is :register(stream) and @named(stream.name)?.cap is some(cap) and cap < stream.minimum
+spec fn Sender.is_crossed_by(self, change: Change) -> Bool {
+  match change {
+    :register(stream) => @named(stream.name)?.cap is some(cap) and cap < stream.minimum
+    :cap(name, some(cap)) => @named(name) is some(known) and cap < known.stream.minimum
+    :cap(_, none) | :remove(_) => false
+  }
+}
+
+// The change caps a name that the sender doesn't have.
+spec fn Sender.is_missed_by(self, change: Change) -> Bool {
+  change is :cap(name, _) and @named(name) is none
 }
 
 spec fn Sender.named(self, name: Str) -> Registered? {
@@ -101,8 +116,8 @@ pub spec fn Sender.is_divided_by(self, answer: Answer, estimate: Rate) -> Bool {
 }
 
 // A change that isn't newer than the last is only accepted if it's a copy of it. A newer one is
-// only refused if it would put a cap below a minimum, add a stream to a full sender, or grow one
-// while memory is short.
+// only refused if it would cap a stream that isn't there, put a cap below a minimum, add a stream
+// to a full sender, or grow one while memory is short.
 pub spec fn Sender.refusal_of_change(
   self,
   number: Size,
@@ -111,6 +126,7 @@ pub spec fn Sender.refusal_of_change(
 ) -> Refusal? {
   if @last_change == NumberedChange { number, change } { return none }
   if @last_change is some(last) and number <= last.number { return :stale }
+  if @is_missed_by(change) { return :unknown_stream }
   if @is_crossed_by(change) { return :bad_request }
   if @is_added_to(change) and @streams.current().size == max_streams { return :too_many_streams }
   if @is_grown_by(change) and not may_grow { :out_of_memory } else { none }
@@ -177,7 +193,7 @@ pub fn Sender.apply(edit self, number: Size, change: Change, may_grow: Bool) fai
   }
 
   spec has_room = may_grow and (old @streams).current().size < max_streams
-  spec is_valid = not (old self).is_crossed_by(change)
+  spec is_valid = not (old self).is_missed_by(change) and not (old self).is_crossed_by(change)
   claim if is_new and is_valid and (has_room or not (old self).is_grown_by(change)) { succeeds }
   claim if succeeds { @last_change == NumberedChange { number, change } }
   claim @last_estimate == old @last_estimate and @streams.answered() == (old @streams).answered()
@@ -197,6 +213,7 @@ pub fn Sender.apply(edit self, number: Size, change: Change, may_grow: Bool) fai
   match change {
     :register(stream) => register(edit @streams, stream, may_grow)
     :remove(name) => @streams.remove(name)
+    :cap(name, cap) => set_cap(edit @streams, name, cap)
   }
 
   @last_change = NumberedChange { number, change }
@@ -215,6 +232,12 @@ fn register(edit streams: StreamTable, stream: Stream, may_grow: Bool) fails Ref
   if streams.size() >= max_streams { fail :too_many_streams }
   if not may_grow { fail :out_of_memory }
   streams.add(stream)
+}
+
+fn set_cap(edit streams: StreamTable, name: Str, cap: Rate?) fails Refusal {
+  known = streams.get(name) else fail :unknown_stream
+  if not allows_minimum(cap, known.stream.minimum) { fail :bad_request }
+  streams.replace(known.stream, cap)
 }
 
 proof fn replacing_keeps_others(streams: [Registered], replacement: Registered) {

@@ -51,8 +51,10 @@ spec fn asks_for_more(request: Request) -> Bool {
 spec fn is_true_reason(refusal: Refusal, request: Request, may_grow: Bool) -> Bool {
   match refusal {
     :bad_request => request.command is none
+      or (last Senders.find returned some(found)
+        and refusal_by(found, request, may_grow) == refusal)
     :unknown_sender => last Senders.find returned none
-    :stale | :too_many_streams =>
+    :stale | :unknown_stream | :too_many_streams =>
       last Senders.find returned some(found) and refusal_by(found, request, may_grow) == refusal
     :too_many_senders => Senders.open returned false
     :out_of_memory => not may_grow and asks_for_more(request)
