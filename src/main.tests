@@ -736,19 +736,25 @@ test "a stop signal ends the server at once" {
   })
 }
 
-// In these steps a stream's minimum is its maximum and every estimate is ample, so an answer shows
-// exactly which registrations it took in.
+// In these steps every estimate is ample, so an answer shows exactly which changes it took in.
 type Step =
   | register(number: Int, name: Text, rate: Int)
   | remove(number: Int, name: Text)
+  | cap(number: Int, name: Text, rate: Int)
   | estimate(number: Int)
 
-data Model { streams: List<(Text, Int)> = [], last_change: Int = 0, last_estimate: Int = 0 }
+data Model {
+  streams: List<(Text, Int)> = [],
+  caps: Map<Text, Int> = Map(),
+  last_change: Int = 0,
+  last_estimate: Int = 0,
+}
 
 fn Step.request(self, token: Str) -> Text {
   match self {
-    :register(number, name, rate) => "register {number} {token} {name} 0 {rate} {rate} 1"
+    :register(number, name, rate) => "register {number} {token} {name} 0 0 {rate} 1"
     :remove(number, name) => "remove {number} {token} {name}"
+    :cap(number, name, rate) => "cap {number} {token} {name} {rate}"
     :estimate(number) => "estimate {number} {token} 1000"
   }
 }
@@ -769,21 +775,32 @@ fn Model.reply(edit self, step: Step) -> Text {
       if number < @last_change { return "error remove {number} stale\n" }
       @last_change = number
       @streams.retain(stream => stream.0 != name)
+      @caps.swap_remove(name)
       "ok remove {number}\n"
+    }
+    :cap(number, name, rate) => {
+      if number < @last_change { return "error cap {number} stale\n" }
+      if @streams.all(stream => stream.0 != name) { return "error cap {number} unknown_stream\n" }
+      @last_change = number
+      @caps[name] = rate
+      "ok cap {number}\n"
     }
     :estimate(number) => {
       if number < @last_estimate { return "error estimate {number} stale\n" }
       @last_estimate = number
       "ok estimate {number} 1000\n"
-        + @streams.map(((name, rate)) => "{name} {rate} running\n").join("")
+        + @streams
+          .map(((name, rate)) => "{name} {min(rate, @caps.get(name) else rate)} running\n")
+          .join("")
     }
   }
 }
 
 test "changes and estimates that race are answered as if they came one at a time" {
   callers: List<List<Step>> = [
-    [:register(1, "audio", 10), :register(3, "audio", 11), :remove(5, "camera")],
-    [:register(2, "camera", 20), :remove(4, "audio"), :register(6, "screen", 30)],
+    [:register(1, "audio", 10), :register(4, "audio", 11), :remove(7, "camera")],
+    [:register(2, "camera", 20), :remove(6, "audio"), :register(8, "screen", 30)],
+    [:cap(3, "audio", 5), :cap(5, "camera", 15), :cap(9, "screen", 25)],
     [:estimate(1), :estimate(3), :estimate(5)],
     [:estimate(2), :estimate(4), :estimate(6)],
   ]

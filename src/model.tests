@@ -12,6 +12,7 @@ type Name = audio | camera | screen | slides | chat
 type Priority = Int where 0 <= it <= 2
 type Small = Int where 0 <= it <= 12
 type Hold = Int where 0 <= it <= 3
+type Cap = Int where 0 <= it <= 25
 type Estimate = Int where 0 <= it <= 60
 type Weight = Int where 1 <= it <= 1000
 
@@ -50,7 +51,7 @@ fn Stream.words(self) -> Text {
   words
 }
 
-type Ask = register(Stream) | remove(Name) | estimate(Estimate) | close
+type Ask = register(Stream) | remove(Name) | cap(Name, Cap?) | estimate(Estimate) | close
 
 data Numbered { number: Int, ask: Ask }
 
@@ -73,6 +74,7 @@ data ModelSender {
   is_open: Bool = true,
   silence: Duration = 0s,
   streams: List<Stream> = [],
+  caps: Map<Name, Int> = Map(),
   last_change: Numbered? = none,
   last_estimate: Numbered? = none,
   last_answer: Text = "",
@@ -83,6 +85,7 @@ fn Ask.verb(self) -> Str {
   match self {
     :register(_) => "register"
     :remove(_) => "remove"
+    :cap(_, _) => "cap"
     :estimate(_) => "estimate"
     :close => "close"
   }
@@ -92,6 +95,8 @@ fn Numbered.datagram(self, token: Str) -> Text {
   arguments = match @ask {
     :register(stream) => stream.words()
     :remove(name) => "{name.name}"
+    :cap(name, some(rate)) => "{name.name} {rate}"
+    :cap(name, none) => "{name.name} none"
     :estimate(estimate) => "{estimate}"
     :close => ""
   }
@@ -100,7 +105,7 @@ fn Numbered.datagram(self, token: Str) -> Text {
 }
 
 // What an answer says of each stream, in the order of its lines.
-fn divided(streams: [Stream], history: [Said], estimate: Int) -> List<Said> {
+fn divided(streams: [Stream], caps: Map<Name, Int>, history: [Said], estimate: Int) -> List<Said> {
   var running = List<Stream>(), paused = List<Said>(), left = estimate
   for priority in [2, 1, 0] {
     is_outranked = not paused.is_empty()
@@ -125,6 +130,7 @@ fn divided(streams: [Stream], history: [Said], estimate: Int) -> List<Said> {
       .filled_by(running.size, at => at)
       .filter(at => not stopped.has(at))
       .filter_map(at => running[at].rate_after(rates[at]).map(rate => (at, rate)))
+      .filter(((at, to)) => caps.get(running[at].name) is not some(cap) or to <= cap)
     (next, rate) = steps.min_by(
       ((at, to)) => (-running[at].priority, (1000 * to).ceil_div(running[at].weight), at)
     ) else break
@@ -160,6 +166,7 @@ fn ModelSender.reply(edit self, request: Numbered, is_owner: Bool, may_grow: Boo
   last = if request.ask is :estimate(_) { @last_estimate } else { @last_change }
   if last != request {
     if last is some(used) and request.number <= used.number { return "error {subject} stale\n" }
+    if @fault_in(request.ask) is some(reason) { return "error {subject} {reason}\n" }
     if @needs_memory(request.ask) and not may_grow { return "error {subject} out_of_memory\n" }
     @carry_out(request)
   }
@@ -167,6 +174,19 @@ fn ModelSender.reply(edit self, request: Numbered, is_owner: Bool, may_grow: Boo
   @silence = 0s
   :estimate(estimate) = request.ask else return "ok {subject}\n"
   "ok {subject} {estimate}\n{@last_answer}"
+}
+
+fn ModelSender.fault_in(self, ask: Ask) -> Text? {
+  if ask is :cap(name, cap) {
+    known = @streams.first_where(stream => stream.name == name) else return "unknown_stream"
+    if cap is some(rate) and rate < known.minimum { return "bad_request" }
+  }
+
+  if ask is :register(stream) and @caps.get(stream.name) is some(rate) and rate < stream.minimum {
+    return "bad_request"
+  }
+
+  none
 }
 
 fn ModelSender.needs_memory(self, ask: Ask) -> Bool {
@@ -184,9 +204,12 @@ fn ModelSender.carry_out(edit self, request: Numbered) {
     :remove(name) => {
       @streams.retain(stream => stream.name != name)
       @history.retain(said => said.name != name)
+      @caps.swap_remove(name)
     }
+    :cap(name, some(rate)) => @caps[name] = rate
+    :cap(name, none) => { @caps.swap_remove(name) }
     :estimate(estimate) => {
-      answer = divided(@streams, @history, estimate)
+      answer = divided(@streams, @caps, @history, estimate)
       @last_answer = answer.map(said => said.line()).join("")
       @history.append(answer)
     }
@@ -234,6 +257,23 @@ test "a wavering path is divided as the model divides it" (
   for (estimate, repeats, between) in path {
     for _ in 0..=repeats { asks.push(:estimate(estimate)) }
     if between is some(ask) and ask is not :close { asks.push(ask) }
+  }
+
+  var sender = open()
+  for number, ask in asks { expect_agreement(edit sender, Numbered { number, ask }) }
+}
+
+// Each cap is for a stream that's there, so most of them bear on the estimate that follows.
+test "streams whose caps keep changing are divided as the model divides them" (
+  streams: List<Stream>,
+  path: List<(Small, Small?, Estimate)>,
+) {
+  if streams.is_empty() { return }
+  var asks = streams.map(stream => Ask.register(stream))
+  for (pick, room, estimate) in path {
+    stream = streams[pick % streams.size]
+    asks.push(:cap(stream.name, room.map(offset => Cap(stream.minimum + offset))))
+    asks.append([:estimate(estimate), :estimate(60)])
   }
 
   var sender = open()

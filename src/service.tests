@@ -63,6 +63,18 @@ test "a stream may have other layers when memory is short, but not more of them"
   expect send("register 5 {camera}", may_grow: false) == :done
 }
 
+test "a capped stream still has all of its layers when memory is short" {
+  token = open()
+  camera = "{token} camera 0 10 90 1 layers=10,50,90"
+  expect send("register 1 {camera}") == :done
+  expect send("cap 2 {token} camera 10", may_grow: false) == :done
+  expect send("estimate 1 {token} 100", may_grow: false) is :divided(_)
+  expect send("register 3 {camera}", may_grow: false) == :done
+  expect send("cap 4 {token} camera none", may_grow: false) == :done
+  expect send("estimate 2 {token} 100", may_grow: false) is :divided(answer)
+    and answer.lines[0].outcome.rate == 90
+}
+
 test "an estimate for a longer name than the last one's is answered when memory is short" {
   token = open()
   expect send("register 1 {token} a 0 10 20 1") == :done
@@ -77,11 +89,12 @@ type NameSize = Int where 1 <= it <= 64
 type Small = Int where 0 <= it <= 20
 type LayerCount = Int where 1 <= it <= 8
 
-// `remove` and `add_layers` pick one of the names that have been registered.
+// `remove`, `cap` and `add_layers` pick one of the names that have been registered.
 type Step =
   | register(NameSize, minimum: Small)
   | add_layers(Small, LayerCount)
   | remove(Small)
+  | cap(Small, Small?)
   | estimate(Small)
 
 fn Step.datagram(self, number: Int, token: Token, names: [Text]) -> Text {
@@ -92,6 +105,8 @@ fn Step.datagram(self, number: Int, token: Token, names: [Text]) -> Text {
       "register {number} {token} {names[pick % names.size]} 0 1 {count} 1 layers={layers} hold=1"
     }
     :remove(pick) => "remove {number} {token} {names[pick % names.size]}"
+    :cap(pick, some(rate)) => "cap {number} {token} {names[pick % names.size]} {rate}"
+    :cap(pick, none) => "cap {number} {token} {names[pick % names.size]} none"
     :estimate(estimate) => "estimate {number} {token} {estimate}"
   }
 }
@@ -119,6 +134,8 @@ test "a refused request doesn't end a sender's silence" {
   (request, refusal) = each(
     ("remove 1 {token} audio", Refusal.stale),
     ("estimate 0 {token} 100", Refusal.stale),
+    ("cap 3 {token} screen 10", Refusal.unknown_stream),
+    ("cap 3 {token} audio 9", Refusal.bad_request),
     ("estimate 2 {token} lots", Refusal.bad_request),
     ("register 3 {token} screen 0 10 20 1", Refusal.out_of_memory),
   )
@@ -133,6 +150,7 @@ test "an accepted request ends a sender's silence, even if it's a repeat" {
   request = each(
     "register 2 {token} camera 0 10 20 1",
     "remove 3 {token} nothing",
+    "cap 3 {token} audio none",
     "estimate 1 {token} 100",
     "estimate 2 {token} 100",
   )
