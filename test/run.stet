@@ -77,7 +77,24 @@ fn try_largest_layered_sender(socket: net.Socket) {
     }
   }
 
+  // The streams fall to a cap at once, and are held when it's lifted.
+  sender = Sender { token, stream_count: max_streams }
+  caps = [("{8 * step - 1}", "{7 * step} running"), ("none", "{7 * step} running held")]
+  for turn, (cap, outcome) in caps {
+    cap_all(socket, sender, first_number: (turn + 1) * max_streams, cap)
+    number = path.size + turn
+    answer = "ok estimate {number} {max_rate}\n{lines_of(max_streams, outcome)}"
+    expect_reply(socket, "estimate {number} {token} {max_rate}", answer)
+  }
+
   expect_reply(socket, "close 0 {token}", "ok close 0\n")
+}
+
+fn cap_all(socket: net.Socket, sender: Sender, first_number: Int, cap: Str) {
+  for at in 0..sender.stream_count {
+    number = first_number + at
+    expect_reply(socket, "cap {number} {sender.token} {at.zero_pad(64)} {cap}", "ok cap {number}\n")
+  }
 }
 
 // The first 8 multiples of `step`.
@@ -159,6 +176,23 @@ fn try_changing_layers_when_full(socket: net.Socket) {
     for Sender { token, stream_count } in senders {
       answer = "ok estimate {turn + 1} 9000\n{lines_of(stream_count, outcome)}"
       expect_reply(socket, "estimate {turn + 1} {token} 9000", answer)
+    }
+  }
+}
+
+// Fills the server with layered streams, caps every one, and then lifts the caps.
+fn try_capping_when_full(socket: net.Socket) {
+  senders = fill_with_streams(socket, terms: "1 1 8 1 {layers_of(1)}")
+  if senders.is_empty() { panic("there was no room for any sender") }
+
+  for turn, (cap, outcome) in [("3", "3 running"), ("none", "8 running")] {
+    for sender in senders {
+      cap_all(socket, sender, first_number: (turn + 1) * max_streams, cap)
+    }
+
+    for Sender { token, stream_count } in senders {
+      answer = "ok estimate {turn} 9000\n{lines_of(stream_count, outcome)}"
+      expect_reply(socket, "estimate {turn} {token} 9000", answer)
     }
   }
 }
@@ -271,7 +305,7 @@ fn main() {
   })
 
   // Each of these has a server of its own, so they run side by side.
-  tasks.each_index(6, at => {
+  tasks.each_index(7, at => {
     own_port = net.Port.of(port.number() + at) else panic("the next few ports are free too")
     socket = connect(own_port)
     match at {
@@ -280,6 +314,7 @@ fn main() {
       2 => with_server(own_port, memory: "64M", () => try_first_estimates_when_full(socket))
       3 => with_server(own_port, memory: "16M", log: :pipe, () => try_crowding_when_full(socket))
       4 => with_server(own_port, memory: "32M", () => try_changing_layers_when_full(socket))
+      5 => with_server(own_port, memory: "16M", () => try_capping_when_full(socket))
       else => with_server(own_port, memory: "1G", log: :pipe, () => try_flooding_the_log(socket))
     }
   })
