@@ -39,6 +39,7 @@ pub fn Division.answer(self) -> Answer {
   claim result.estimate == @estimate and result.lines.size == @entrants().size
   claim every at, entrant in @entrants() {
     result.lines[at].name == entrant.stream.name
+      and result.lines[at].outcome.rate <= entrant.stream.maximum
       and entrant.keeps_its_hold(result.lines[at].outcome)
   }
 

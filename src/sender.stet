@@ -85,6 +85,15 @@ spec fn Sender.is_added_to(self, change: Change) -> Bool {
   change is :register(stream) and @streams.current().all(other => other.stream.name != stream.name)
 }
 
+// No line gives a stream more than its cap.
+spec fn keeps_caps(streams: [Registered], lines: [Line]) -> Bool {
+  every each in streams {
+    every line in lines {
+      if line.name == each.stream.name and each.cap is some(cap) { line.outcome.rate <= cap }
+    }
+  }
+}
+
 // The change would leave a stream with a cap below its minimum.
 spec fn Sender.is_crossed_by(self, change: Change) -> Bool {
   match change {
@@ -165,6 +174,7 @@ pub spec fn Sender.follows_estimate(
     and if is_new {
       before.is_divided_by(answer, estimate)
         and keeps_holds(before.streams.current(), @streams.current(), answer.lines)
+        and keeps_caps(before.streams.current(), answer.lines)
     } else {
       self == before
     }
@@ -175,7 +185,8 @@ pub fn Sender.new() -> Sender {
   claim result.streams.current().is_empty()
   claim every number: Size {
     (every change: Change {
-      result.refusal_of_change(number, change, may_grow: true) is none
+      refusal = result.refusal_of_change(number, change, may_grow: true)
+      if change is :cap(_, _) { refusal == :unknown_stream } else { refusal is none }
     }) and (every estimate: Rate { result.refusal_of_estimate(number, estimate) is none })
   }
 
@@ -292,6 +303,7 @@ pub fn Sender.divide(edit self, number: Size, estimate: Rate) -> Response fails 
   proof names_are_answered(@streams.entrants(), made, answer.lines)
   @streams.record(answer.lines)
   proof holds_are_kept(before, @streams.current(), made.entrants(), answer.lines)
+  proof caps_are_kept(before, made.entrants(), answer.lines)
   Response { answer, division: made }
 }
 
@@ -325,4 +337,14 @@ proof fn holds_are_kept(
   }
 
   claim keeps_holds(before, after, lines)
+}
+
+proof fn caps_are_kept(streams: [Registered], listed: [Entrant], lines: [Line]) {
+  require has_distinct_names(streams), is_permutation(listed, streams.map(each => each.entrant()))
+  require lines.size == listed.size
+  require every at in 0..lines.size {
+    lines[at].name == listed[at].stream.name and lines[at].outcome.rate <= listed[at].stream.maximum
+  }
+
+  claim keeps_caps(streams, lines)
 }

@@ -45,9 +45,21 @@ pub fn allows_minimum(cap: Rate?, minimum: Rate) -> Bool {
   cap is not some(rate) or minimum <= rate
 }
 
-// The stream as it's divided under a cap. It has no rate above the cap, and keeps all the others.
+// It has none of `whole`'s rates that are above the cap, and is the same in every other way.
+pub spec fn Stream.is_capped_form_of(self, whole: Stream, cap: Rate) -> Bool {
+  self == Stream { ..whole, maximum: @maximum, layers: @layers }
+    and @maximum <= min(whole.maximum, cap)
+    and @is_plain() == whole.is_plain()
+    and (not @is_plain() or @maximum == min(whole.maximum, cap))
+    and every rate: Rate {
+      @layers.has(rate) == (whole.layers.has(rate) and rate <= cap)
+    }
+}
+
+// The stream as it's divided under a cap.
 pub fn Stream.capped_at(take self, cap: Rate) -> Stream {
   require @minimum <= cap
+  claim result.is_capped_form_of(old self, cap)
 
   if @maximum <= cap { return self }
   layers = @layers.filter(layer => layer <= cap)

@@ -83,6 +83,8 @@ pub spec fn StreamTable.streams(self) -> [(Stream, Rate?)] {
 
 // The current streams as they enter a division.
 pub fn StreamTable.entrants(self) -> List<Entrant> {
+  claim result == @current().map(each => each.entrant())
+
   @rows.filter_map(row => (try row.registered()).entrant())
 }
 
