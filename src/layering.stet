@@ -213,6 +213,7 @@ fn steps_in_order(entrants: [Entrant]) -> List<Step> {
         step.turn.at < entrants.size and is_step_of(step, entrants[step.turn.at].stream)
       }
 
+      // This stream's lower layers have their steps too.
       invariant every done in 1..layer {
         done >= entrant.stream.layers.size or steps.has(step_to(entrant.stream, at, done))
       }

@@ -246,6 +246,8 @@ proof fn order_is_restored(placed: [PlacedLine], lines: [Line]) {
   sorted = placed.sorted_by(each => each.place)
   prove every at in 0..sorted.size { sorted[at].place == at } by {
     places_are_spread(sorted, 0, at)
+
+    // It can't be any higher, since the later lines need places too.
     places_are_spread(sorted, at, sorted.size - 1)
   }
 }
