@@ -68,8 +68,8 @@
 - Registering a name again keeps its last rate and its run of held answers, even if it gains or
   loses its layers or its hold. Removing it forgets them.
 - A running plain stream never waits, so it rises at once when its cap is raised or lifted.
-- An answer that doesn't hold a stream because its next layer is above its cap ends its run. A cap
-  that's lifted again before the next new estimate has no effect.
+- If a held stream is capped below its next layer, the next answer doesn't hold it, and so ends its
+  run. A cap that's lifted again before the next new estimate has no effect on any answer.
 - A cap above a stream's maximum is kept, and applies if the stream is registered with a higher one.
 - A repeated estimate gets its first answer even if the streams have changed since, and isn't logged
   again. A repeated `open` opens a second sender.

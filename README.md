@@ -4,6 +4,7 @@ A UDP service that divides each congestion estimate among a sender's media strea
 gets its minimum first. The rest goes to the highest priority up to its maximums, then to the next,
 and by weight within a priority. If the minimums don't fit, the lowest priorities are paused. A
 video stream can list the layers that its encoder makes, and can be held steady on a wavering path.
+Any stream can be capped while it needs less.
 
 ## Running it
 
@@ -45,31 +46,35 @@ A request is one datagram of words, and so is its reply. `N` is a number that th
 | `open N` | `ok open N TOKEN`. The token works from any port of the same IP address |
 | `register N TOKEN NAME PRIORITY MIN MAX WEIGHT [layers=R,R,...] [hold=H]` | `ok register N`. It replaces any stream of that name |
 | `remove N TOKEN NAME` | `ok remove N`, whether or not the stream was there |
+| `cap N TOKEN NAME RATE` | `ok cap N`. It replaces any cap that the stream has |
+| `cap N TOKEN NAME none` | `ok cap N`. It lifts the stream's cap, if it has one |
 | `estimate N TOKEN RATE` | `ok estimate N RATE`, then a line for each stream: `NAME RATE running` or `NAME 0 paused`, followed by `held` if it is |
 | `close N TOKEN` | `ok close N`, whether or not the sender was open |
 
 Rates are whole bits per second, up to 10^12. A priority is 0 to 255, and **a larger one is more
 important**. A weight is 1 to 1000. A name is 1 to 64 ASCII letters, digits, `-`, `_` and `.`.
 
-If no reply comes, send the same datagram again. Count `N` upward for a sender's registrations and
-removals together, and separately for its estimates. A copy of the latest one gets the same reply.
+If no reply comes, send the same datagram again. Count `N` upward for a sender's changes, which are
+its registrations, removals and caps, and separately for its estimates. A copy of the latest one
+gets the same reply.
 
 A refusal is `error VERB N REASON`, and changes nothing:
 
 | Reason | Meaning |
 |-|-|
-| `bad_request` | A word is missing, extra or out of range, `MIN` is above `MAX`, or the layers don't rise from `MIN` to `MAX` |
+| `bad_request` | A word is missing, extra or out of range, `MIN` is above `MAX`, the stream's cap would be below its `MIN`, or the layers don't rise from `MIN` to `MAX` |
 | `stale` | This `N` or a later one has been used. If the request is still wanted, send it with a new `N` |
 | `unknown_sender` | The sender was closed or silent for 5 minutes, or the server restarted. Open and register again |
+| `unknown_stream` | A `cap` names a stream that the sender doesn't have |
 | `too_many_streams` | A sender can have 256 streams |
 | `too_many_senders` | There can be 20,000 senders, and 5,000 at one IP address |
 | `out_of_memory` | The server has no room for this `open`, for a stream with a new name, or for more layers than a stream has |
 
 No other request is refused for lack of memory, so an estimate gets the same answer however full the
 server is. Its memory limit is `STET_MEMORY`, or else the container's or the machine's, and it stops
-growing 2.6 MB short of 70% of that. With every limit above reached it uses 0.9 GB, or 1.2 GB if
+growing 2.6 MB short of 70% of that. With every limit above reached it uses 1.0 GB, or 1.3 GB if
 every stream has 8 layers. If every sender has also swapped all of its streams since its last
-estimate, those become 1.7 GB and 2.1 GB. `STET_MEMORY=3G` is enough for that.
+estimate, those become 1.9 GB and 2.2 GB. `STET_MEMORY=3G` is enough for that. Caps add nothing.
 
 ### Layers and holds
 
@@ -102,7 +107,35 @@ estimate doesn't count.
 | `ask estimate 5 $token 600000` | `camera 0 paused held` | Resuming does |
 | `ask estimate 6 $token 600000` | `camera 500000 running` | It has waited |
 
+### Caps
+
+From the next new estimate on, a capped stream is divided as if its maximum were the lower of `MAX`
+and its cap, and the room goes to the others. A layered stream doesn't step to a layer above its
+cap, and isn't held for one. A fall to a cap doesn't wait. When a cap is raised or lifted, a step to
+a higher layer waits for the stream's hold like any other.
+
+A stream keeps its place, its last rate and its run of held answers when it's capped. Registering
+its name again keeps the cap, and removing it forgets the cap.
+
+**A cap can't be below the stream's `MIN`.** A `cap` or a registration that would make it so is a
+`bad_request`. Cap the stream at its `MIN` instead, or raise or lift the cap before you raise `MIN`.
+
+| Request | The camera's line in the next answer to 2000000 |
+|-|-|
+| `ask cap 2 $token camera 499999` | `camera 150000 running` |
+| `ask cap 3 $token camera none` | `camera 150000 running held`, and then `camera 1500000 running` |
+
 ## What's proved
+
+For caps:
+- While a stream has a cap, no new answer gives it more than that.
+- A capped stream enters a division with just the rates of its own that aren't above its cap, and
+  its other terms as they were registered. So "for every division" below is about the maximum and
+  the layers that are left. A stream with no cap enters with just the terms that were last
+  registered.
+- Setting or lifting a cap changes nothing else about any stream, and an estimate changes no cap.
+- A new, well-formed `cap` from an open sender is only refused if the stream isn't there or the cap
+  is below its minimum, and so never for lack of memory.
 
 For every division:
 - The rates add up to no more than the estimate. If any is left over, every running plain stream is
@@ -134,7 +167,8 @@ For every request:
   memory is short. That division is passed to the log once, and each stream remembers its line in
   it.
 - A registration or a removal that's accepted changes just the stream that it names. A name that's
-  registered again keeps its last rate and its run of held answers, and a new one has neither.
+  registered again keeps its cap, its last rate and its run of held answers, and a new one has none
+  of them.
 - A change or an estimate whose number isn't above the last of its kind changes no stream. A copy of
   the last gets the same reply while its sender is open. Any other is refused.
 - A refusal changes nothing. An accepted change or estimate ends a sender's silence, and a refused
