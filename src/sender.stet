@@ -80,11 +80,6 @@ spec fn keeps_holds(before: [Registered], after: [Registered], lines: [Line]) ->
   }
 }
 
-// The change registers a name that the sender doesn't have.
-spec fn Sender.is_added_to(self, change: Change) -> Bool {
-  change is :register(stream) and @streams.current().all(other => other.stream.name != stream.name)
-}
-
 // No line gives a stream more than its cap.
 spec fn keeps_caps(streams: [Registered], lines: [Line]) -> Bool {
   every each in streams {
@@ -92,6 +87,11 @@ spec fn keeps_caps(streams: [Registered], lines: [Line]) -> Bool {
       if line.name == each.stream.name and each.cap is some(cap) { line.outcome.rate <= cap }
     }
   }
+}
+
+// The change registers a name that the sender doesn't have.
+spec fn Sender.is_added_to(self, change: Change) -> Bool {
+  change is :register(stream) and @streams.current().all(other => other.stream.name != stream.name)
 }
 
 // The change would leave a stream with a cap below its minimum.
