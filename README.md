@@ -127,35 +127,34 @@ its name again keeps the cap, and removing it forgets the cap.
 
 ## What's proved
 
-For caps:
-- While a stream has a cap, no new answer gives it more than that.
-- A capped stream enters a division with just the rates of its own that aren't above its cap, and
-  its other terms as they were registered. So "for every division" below is about the maximum and
-  the layers that are left. A stream with no cap enters with just the terms that were last
-  registered.
-- Setting or lifting a cap changes nothing else about any stream, and an estimate changes no cap.
-- A new, well-formed `cap` from an open sender is only refused if the stream isn't there or the cap
-  is below its minimum, and so never for lack of memory.
-
 For every division:
-- The rates add up to no more than the estimate. If any is left over, every running plain stream is
-  at its maximum, and every layered one is at its top layer, is held, or needs more for its next.
+- The rates add up to no more than the estimate. If any is left over, no running stream could use
+  it: each is at its maximum, is held, or needs more for its next layer.
 - Each running stream gets at least its minimum and at most its maximum, and a layered one gets
   exactly one of its layers.
 - If the estimate covers every minimum, nothing is paused but a held stream and those below it. A
   stream is only paused if it's held, if one of a higher priority is paused, or if its minimum
   doesn't fit beside those of the running streams. No stream runs or is held while one of a higher
   priority is paused.
-- No stream is above its minimum while a running plain one that's below its maximum has a higher
-  priority, or the same priority and less for its weight, give or take 1 bit per second in each
-  rate.
-- Within a priority, a bit that doesn't divide evenly goes to the stream that would then have the
-  least for its weight, as NOTES.md says, and in a tie to the one that's listed first. No layer is
-  reached ahead of a plain stream's bit that comes earlier by that rule.
-- A running stream only stops below a layer if that didn't fit at its turn, or if it did and the
-  stream is held.
+- While a running plain stream is below its maximum, no lower priority gets more than its minimums.
+  Another stream of its own priority only gets more for its weight if that's its minimum, give or
+  take 1 bit per second in each rate.
+- Within a priority, steps take turns. The one that leaves its stream with the least for its weight
+  goes first, rounded as NOTES.md says, and a tie goes to the stream that's listed first.
+- A running stream only stops short of its next layer if that didn't fit at its turn, or if it did
+  and the stream is held.
 - A stream with a hold of `H` only rises after `H` answers in a row have held it, and an answer only
   holds it if that makes at most `H` in a row. So a first answer, or a hold of 0, never holds one.
+  This leaves out a running stream that's registered again with a higher `MIN`, which gets that
+  without waiting, even if it's a higher layer.
+
+For caps:
+- While a stream has a cap, no new answer gives it more than that.
+- A capped stream keeps the rules above, with its cap as its maximum if that's lower, and without
+  any layers above it. A stream with no cap is divided on just the terms that were last registered.
+- Setting or lifting a cap changes nothing else about any stream, and an estimate changes no cap.
+- A new, well-formed `cap` from an open sender is only refused if the stream isn't there or the cap
+  is below its minimum, and so never for lack of memory.
 
 For every request:
 - It's read just as it was written. Words that fit a row of the protocol's table are read as that
@@ -163,9 +162,9 @@ For every request:
 - It's carried out once, for the address that it came from, and its one reply is addressed there.
 - It only reaches the sender that has both its token and its address. Nothing that it learns from
   the table of senders depends on another sender's streams. A token is 16 random bytes.
-- An open sender's new estimate is divided among the streams that it has, each exactly once, even if
-  memory is short. That division is passed to the log once, and each stream remembers its line in
-  it.
+- An open sender's new estimate is never refused, even if memory is short, and is divided among the
+  streams that it has, each exactly once. That division is passed to the log once, and each stream
+  remembers what it got.
 - A registration or a removal that's accepted changes just the stream that it names. A name that's
   registered again keeps its cap, its last rate and its run of held answers, and a new one has none
   of them.
@@ -191,6 +190,10 @@ No request can make the parsing or the division overflow, or read out of range.
 
 - They're about one request, or one change to the table. That nothing comes between finding a sender
   and saving it rests on an `atomic` block.
+- They're about requests that finish, and one that crashed would get no reply. Three things that
+  would crash it are checked on every call, and not proved: that a sender is still open when it's
+  saved, that a stream is still there when it's changed, and that each stream's line is found when
+  an answer is stored.
 - They take each limit, and the characters of a name, from the code. Tests compare those with the
   numbers on this page.
 - They read a datagram after any bytes that aren't UTF-8 have been replaced, and take any word of 32
@@ -205,7 +208,7 @@ the other tests cover:
 - That requests which race are answered as if they came one at a time.
 - The order of an answer's lines, and so which of two streams of one priority is paused or wins a
   tie.
-- That a paused stream is only held if its minimum fits at its turn.
+- That a stream which is waiting to resume is held just when its minimum fits at its turn.
 - That a datagram's bytes are passed on from the socket, that a long one is dropped, and the text of
   the reply to `open`.
 - Noticing that memory is short, and that an `open` is then refused. That the requests which are
@@ -213,5 +216,3 @@ the other tests cover:
   and that a full server still has room to reply.
 - That the sweep for silent senders runs.
 - The text of the log, and that a log which isn't read doesn't hold up answers.
-
-That a sender is still open when it's saved is checked at run time.
