@@ -639,6 +639,47 @@ test "a cap and a minimum may meet, but neither may pass the other" {
   })
 }
 
+test "a cap below a minimum is refused for that reason, and doesn't use up its number" {
+  with_server(() => {
+    token = App([camera]).token
+    expect send("cap 2 {token} camera 149999") == "error cap 2 cap_below_min\n"
+    expect send("estimate 1 {token} 2000000") == "ok estimate 1 2000000\ncamera 2000000 running\n"
+    expect send("cap 2 {token} camera 150000") == "ok cap 2\n"
+    expect send("estimate 2 {token} 2000000") == "ok estimate 2 2000000\ncamera 150000 running\n"
+  })
+}
+
+test "a registration is told that a cap is in its way, and is accepted once that's lifted" {
+  with_server(() => {
+    token = App([camera]).token
+    expect send("cap 2 {token} camera 200000") == "ok cap 2\n"
+    speaker = "register 4 {token} camera 5 300000 4000000 1"
+    expect send(speaker) == "error register 4 cap_below_min\n"
+    expect send("estimate 1 {token} 9000000") == "ok estimate 1 9000000\ncamera 200000 running\n"
+    expect send("cap 3 {token} camera none") == "ok cap 3\n"
+    expect send(speaker) == "ok register 4\n"
+    expect send("estimate 2 {token} 9000000") == "ok estimate 2 9000000\ncamera 4000000 running\n"
+  })
+}
+
+test "a cap that's in the way comes after every reason but a lack of memory" {
+  with_server(() => {
+    token = App([camera]).token
+    expect send("cap 2 {token} camera 200000") == "ok cap 2\n"
+    run_short_of_memory()
+    expect send("cap 1 {token} camera 100000") == "error cap 1 stale\n"
+    expect send("cap 3 {token} screen 0") == "error cap 3 unknown_stream\n"
+    refusals = [
+      ("300000 250000 1", "bad_request"),
+      ("300000 900000 1 layers=300000,900000", "cap_below_min"),
+      ("200000 900000 1 layers=200000,900000", "out_of_memory"),
+    ]
+    for (terms, reason) in refusals {
+      expect send("register 3 {token} camera 1 {terms}") == "error register 3 {reason}\n"
+    }
+  })
+}
+
 test "a capped stream keeps its place and its run of held answers" {
   with_server(() => {
     var app = App(["{layered_camera} hold=2", "still 1 5 5 1"])
