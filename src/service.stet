@@ -50,9 +50,8 @@ spec fn asks_for_more(request: Request) -> Bool {
 
 spec fn is_true_reason(refusal: Refusal, request: Request, may_grow: Bool) -> Bool {
   match refusal {
+    // It's down to the request's own words, whatever streams and caps its sender has.
     :bad_request => request.command is none
-      or (last Senders.find returned some(found)
-        and refusal_by(found, request, may_grow) == refusal)
     :unknown_sender => last Senders.find returned none
     :stale | :unknown_stream | :too_many_streams =>
       last Senders.find returned some(found) and refusal_by(found, request, may_grow) == refusal
