@@ -1,11 +1,7 @@
 # Notes
 
 ## Open questions about the spec
-- **What should a cap below a stream's minimum do?** No answer could keep every rule. Running the
-  stream would break rule 2 or 13, and pausing it would break rule 3 and stop every stream below it.
-  So for now that `cap` is refused as a `bad_request`, as a `MAX` below `MIN` is. So is a
-  registration whose `MIN` is above the stream's cap. If you'd rather have such a stream run at its
-  minimum, or be paused, then rule 13 or rule 3 needs an exception.
+None.
 
 ## Rules that must always hold
 1. The rates in an answer never add up to more than its estimate.
@@ -31,6 +27,7 @@
 13. While a stream has a cap, no new answer gives it more than that.
 14. Lifting a cap leaves the stream with just the terms that I last registered.
 15. A `cap` is never refused for lack of memory.
+16. A request is only a `bad_request` for what's in its own words, whatever streams and caps I have.
 
 ## Other rules
 - Nothing runs below a paused stream, even a stream whose minimum would fit or is 0, and even if the

@@ -62,10 +62,11 @@ A refusal is `error VERB N REASON`, and changes nothing:
 
 | Reason | Meaning |
 |-|-|
-| `bad_request` | A word is missing, extra or out of range, `MIN` is above `MAX`, the stream's cap would be below its `MIN`, or the layers don't rise from `MIN` to `MAX` |
+| `bad_request` | A word is missing, extra or out of range, `MIN` is above `MAX`, or the layers don't rise from `MIN` to `MAX`. The same words will never be accepted |
 | `stale` | This `N` or a later one has been used. If the request is still wanted, send it with a new `N` |
 | `unknown_sender` | The sender was closed or silent for 5 minutes, or the server restarted. Open and register again |
 | `unknown_stream` | A `cap` names a stream that the sender doesn't have |
+| `cap_below_min` | A `cap` or a registration would leave the stream's cap below its `MIN`. See [Caps](#caps) for what to do |
 | `too_many_streams` | A sender can have 256 streams |
 | `too_many_senders` | There can be 20,000 senders, and 5,000 at one IP address |
 | `out_of_memory` | The server has no room for this `open`, for a stream with a new name, or for more layers than a stream has |
@@ -117,8 +118,11 @@ a higher layer waits for the stream's hold like any other.
 A stream keeps its place, its last rate and its run of held answers when it's capped. Registering
 its name again keeps the cap, and removing it forgets the cap.
 
-**A cap can't be below the stream's `MIN`.** A `cap` or a registration that would make it so is a
-`bad_request`. Cap the stream at its `MIN` instead, or raise or lift the cap before you raise `MIN`.
+**A cap can't be below the stream's `MIN`.** A `cap` or a registration that would make it so is
+refused with `cap_below_min`, and the stream keeps its old terms and its old cap.
+- If it was a `cap`, cap the stream at its `MIN` instead, or first register it with a lower `MIN`.
+- If it was a registration, raise or lift the cap, and then register again with a later `N` than
+  that `cap`'s. Or keep the cap, and register with a `MIN` that's within it.
 
 | Request | The camera's line in the next answer to 2000000 |
 |-|-|
@@ -175,6 +179,8 @@ For every request:
 - It's only refused for a reason that's true. For `out_of_memory`, that means that memory was short,
   and that it was an `open`, registered a name that its sender didn't have, or gave a stream more
   layers than it had. A random token that's already in use would count as `too_many_senders`.
+- It's a `bad_request` just when its own words fit no row of the protocol's table, whatever streams
+  and caps its sender has.
 - An app that splits an answer into lines and words finds each stream's name, rate and state, and
   whether it's held, as they were divided. Those rates add up to no more than the estimate.
 

@@ -625,12 +625,12 @@ test "a cap and a minimum may meet, but neither may pass the other" {
   with_server(() => {
     var app = App([each(camera, layered_camera), file])
     for rate in [0, 149999] {
-      expect send("cap 3 {app.token} camera {rate}") == "error cap 3 bad_request\n"
+      expect send("cap 3 {app.token} camera {rate}") == "error cap 3 cap_below_min\n"
     }
 
     app.change("cap", "camera 150000")
     expect send("register 4 {app.token} camera 1 150001 900000 1")
-      == "error register 4 bad_request\n"
+      == "error register 4 cap_below_min\n"
     expect app.estimate(2000000) == "camera 150000 running, file 1850000 running"
     app.change("cap", "camera none")
     app.change("register", "camera 1 150001 900000 1")

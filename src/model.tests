@@ -179,11 +179,11 @@ fn ModelSender.reply(edit self, request: Numbered, is_owner: Bool, may_grow: Boo
 fn ModelSender.fault_in(self, ask: Ask) -> Text? {
   if ask is :cap(name, cap) {
     known = @streams.first_where(stream => stream.name == name) else return "unknown_stream"
-    if cap is some(rate) and rate < known.minimum { return "bad_request" }
+    if cap is some(rate) and rate < known.minimum { return "cap_below_min" }
   }
 
   if ask is :register(stream) and @caps.get(stream.name) is some(rate) and rate < stream.minimum {
-    return "bad_request"
+    return "cap_below_min"
   }
 
   none

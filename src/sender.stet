@@ -20,6 +20,7 @@ pub type Refusal =
   | unknown_sender
   | unknown_stream
   | stale
+  | cap_below_min
   | too_many_senders
   | too_many_streams
   | out_of_memory
@@ -136,7 +137,7 @@ pub spec fn Sender.refusal_of_change(
   if @last_change == NumberedChange { number, change } { return none }
   if @last_change is some(last) and number <= last.number { return :stale }
   if @is_missed_by(change) { return :unknown_stream }
-  if @is_crossed_by(change) { return :bad_request }
+  if @is_crossed_by(change) { return :cap_below_min }
   if @is_added_to(change) and @streams.current().size == max_streams { return :too_many_streams }
   if @is_grown_by(change) and not may_grow { :out_of_memory } else { none }
 }
@@ -233,7 +234,7 @@ pub fn Sender.apply(edit self, number: Size, change: Change, may_grow: Bool) fai
 // Registering a name again replaces its stream, and keeps its cap.
 fn register(edit streams: StreamTable, stream: Stream, may_grow: Bool) fails Refusal {
   if streams.get(stream.name) is some(known) {
-    if not allows_minimum(known.cap, stream.minimum) { fail :bad_request }
+    if not allows_minimum(known.cap, stream.minimum) { fail :cap_below_min }
     if stream.layers.size > known.stream.layers.size and not may_grow { fail :out_of_memory }
     proof replacing_keeps_others(streams.current(), Registered { ..known, stream })
     streams.replace(stream, known.cap)
@@ -247,7 +248,7 @@ fn register(edit streams: StreamTable, stream: Stream, may_grow: Bool) fails Ref
 
 fn set_cap(edit streams: StreamTable, name: Str, cap: Rate?) fails Refusal {
   known = streams.get(name) else fail :unknown_stream
-  if not allows_minimum(cap, known.stream.minimum) { fail :bad_request }
+  if not allows_minimum(cap, known.stream.minimum) { fail :cap_below_min }
   streams.replace(known.stream, cap)
 }
 

@@ -53,7 +53,7 @@ spec fn is_true_reason(refusal: Refusal, request: Request, may_grow: Bool) -> Bo
     // It's down to the request's own words, whatever streams and caps its sender has.
     :bad_request => request.command is none
     :unknown_sender => last Senders.find returned none
-    :stale | :unknown_stream | :too_many_streams =>
+    :stale | :unknown_stream | :cap_below_min | :too_many_streams =>
       last Senders.find returned some(found) and refusal_by(found, request, may_grow) == refusal
     :too_many_senders => Senders.open returned false
     :out_of_memory => not may_grow and asks_for_more(request)

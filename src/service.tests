@@ -135,7 +135,7 @@ test "a refused request doesn't end a sender's silence" {
     ("remove 1 {token} audio", Refusal.stale),
     ("estimate 0 {token} 100", Refusal.stale),
     ("cap 3 {token} screen 10", Refusal.unknown_stream),
-    ("cap 3 {token} audio 9", Refusal.bad_request),
+    ("cap 3 {token} audio 9", Refusal.cap_below_min),
     ("estimate 2 {token} lots", Refusal.bad_request),
     ("register 3 {token} screen 0 10 20 1", Refusal.out_of_memory),
   )
