@@ -21,7 +21,8 @@ None.
    however full it gets, for as long as my sender is open.
 10. A layered stream is always paused or at exactly one of its layers.
 11. A stream with a hold of `H` only rises after `H` answers in a row have held it, and is never
-    held more than `H` times in a row unless I lower its hold.
+    held more than `H` times in a row unless I lower its hold. But a running stream that I register
+    again with a higher `MIN` gets that without waiting, and only the layers above it are held.
 12. A sender that never uses `layers=`, `hold=` or `cap` gets exactly the answers that it got before
     them.
 13. While a stream has a cap, no new answer gives it more than that.
@@ -60,8 +61,6 @@ None.
   run. So a stream that's paused below a held one only begins its own wait once that one has
   resumed.
 - A stream that's held paused takes no room, so a later one of its priority may run in its place.
-- A minimum isn't a step. So a running stream that's registered again with a higher one gets it
-  without waiting, and only the layers above that are held.
 - Registering a name again keeps its last rate and its run of held answers, even if it gains or
   loses its layers or its hold. Removing it forgets them.
 - A running plain stream never waits, so it rises at once when its cap is raised or lifted.

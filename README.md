@@ -94,7 +94,8 @@ When a rise fits, the stream is held instead, unless each of its last `H` answer
 it rises as far as it can. A held stream stays paused or at its layer, and others may use the room.
 Nothing runs below one that's held paused, even if the estimate covers every minimum. A fall, a
 pause, a running plain stream's rate and a stream's first answer never wait, and a copy of an
-estimate doesn't count.
+estimate doesn't count. A running stream that's registered again with a higher `MIN` gets that
+without waiting too, and only the layers above it are held.
 
     token=$(ask open 1 | cut -d' ' -f4)
     ask register 1 $token camera 1 150000 1500000 1 layers=150000,500000,1500000 hold=1

@@ -482,6 +482,17 @@ test "a stream that's given a hold while it's paused waits, until its hold is lo
   })
 }
 
+test "a running stream gets a higher minimum at once, and is held for the layers above it" {
+  with_server(() => {
+    var app = App(["{layered_camera} hold=5"])
+    expect app.estimate(200000) == "camera 150000 running"
+    expect app.estimate(600000) == "camera 150000 running held"
+    app.change("register", "camera 1 500000 1500000 1 layers=500000,1500000 hold=5")
+    expect app.estimate(600000) == "camera 500000 running"
+    expect app.estimate(2000000) == "camera 500000 running held"
+  })
+}
+
 test "the longest hold lasts for 1000 answers" {
   with_server(() => {
     var app = App(["{layered_camera} hold=1000"])
