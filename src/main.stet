@@ -20,7 +20,7 @@ claim never uses service.handle except [answer]
 claim never uses Udp except [Udp.listen, Udp.receive, answer]
 
 // Only a request or silence changes a sender.
-claim never uses Senders except [service.handle, Senders.close_silent]
+claim never uses Senders except [service.handle, Senders.close_silent, Senders.shrink]
 
 // A longer datagram is dropped.
 const max_request_size = 1024
@@ -92,7 +92,7 @@ fn answer_all(socket: net.Socket) {
 
 // Returns true if it was canceled, and false if the socket failed.
 fn serve(socket: net.Socket) -> Bool {
-  tasks.cancel_when(() => answer_all(socket), service.close_silent_senders)
+  tasks.cancel_when(() => answer_all(socket), service.keep_sweeping)
   tasks.is_canceled()
 }
 

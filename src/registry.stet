@@ -13,7 +13,7 @@ pub type Token = Text where it.size == 32
 // can't aim a large reply at someone else.
 pub data SenderKey { address: Addr, token: Token }
 
-pub shared port Senders = Registry { open, find, save, close, close_silent }
+pub shared port Senders = Registry { open, find, save, close, close_silent, shrink }
 
 data Entry { sender: Sender, heard_at: MonotonicTime }
 
@@ -107,4 +107,13 @@ pub fn Registry.close_silent(edit self, now: MonotonicTime) {
 
     @close(key)
   }
+}
+
+// A map keeps the room of the entries that it has lost. This takes time for each open sender, so
+// it isn't done at every close.
+pub fn Registry.shrink(edit self) {
+  claim self == old self
+
+  @senders.shrink_to_fit()
+  @counts.shrink_to_fit()
 }

@@ -9,11 +9,14 @@ import ./sender { Refusal, Sender }
 
 const sweep_interval = 10s
 
-// Runs until it's canceled.
-pub fn close_silent_senders() {
+// Closes silent senders, and gives back the room of all closed ones, until it's canceled.
+pub fn keep_sweeping() {
   claim before Senders.close_silent(now) { last Clock.monotonic returned now }
 
-  while tasks.sleep(sweep_interval) is :woke { Senders.close_silent(Clock.monotonic()) }
+  while tasks.sleep(sweep_interval) is :woke {
+    Senders.close_silent(Clock.monotonic())
+    Senders.shrink()
+  }
 }
 
 spec fn is_named(key: SenderKey, address: Addr, request: Request) -> Bool {

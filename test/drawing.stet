@@ -1,5 +1,6 @@
 // Draws a crowd, some of whom stay. Whatever it's like, the server should then be as good as a
-// fresh one that only those senders ever used: it gives the same answers, and has about as much room.
+// fresh one that only those senders ever used: it gives the same answers, and has about as much
+// room.
 import net
 import random
 import tasks
@@ -53,7 +54,8 @@ fn join(server: net.Port, address: Int, streams: [Text]) -> Member? {
   member
 }
 
-// The replies to a copy of each member's last estimate and to a new one, and then the server's room.
+// The replies to a copy of each member's last estimate and to a new one, and then the server's
+// room.
 fn examine(server: net.Port, members: [Member]) -> (List<Text>, Int) {
   replies = members.map(member => {
     caller = Caller(server, member.address)
