@@ -1,0 +1,15 @@
+import bytes
+
+test "bytes read back as they were kept, in as few blocks as have the room" {
+  size = each(0, 1, 119, 120, 121, 240, 100_000)
+  room = each(0, 120, 121, 1000)
+  kept = List.filled_by(size, at => u8(at % 251))
+  blocks = Blocks(kept, room)
+  expect blocks.bytes() == kept
+  expect 120 * (blocks.count - 1) < max(size, room) <= 120 * blocks.count
+}
+
+test "a block is the size that it's meant to be" {
+  block = Block { payload: [0; payload_size], next: none }
+  expect bytes.memory_size(block) == bytes.memory_size([u8(0); block_size])
+}
