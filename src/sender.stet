@@ -3,7 +3,11 @@
 // Datagrams can be repeated and reordered, so each request has a number, and one that isn't newer
 // than the last is refused unless it's a copy of it. Changes and estimates are numbered separately,
 // since they come from different parts of an app.
+part packing
+
+import bytes { Bytes }
 import ./answer { Answer, Line, total_of }
+import ./blocks { Blocks }
 import ./division { Division }
 import ./holding { Entrant }
 import ./registered { Registered }

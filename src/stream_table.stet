@@ -2,6 +2,7 @@
 //
 // A stream's row has room for both, and for a cap, from the moment that it's registered. So only a
 // new name or more layers take more memory, and an estimate or a cap never does.
+import bytes { Bytes }
 import ./answer { Line, Outcome }
 import ./holding { Entrant }
 import ./registered { Registered }
@@ -31,10 +32,16 @@ data PlacedLine { place: Size, line: Line }
 // didn't have it.
 data Row { name: Name, current: Terms?, answered: Answered? }
 
+const layer_size = 8
+
+pub type VaryingSize = Int where 0 <= it <= stream.max_name_size + stream.max_layers * layer_size
+
 // The rows are in the order that they were added.
 pub type StreamTable { rows: List<Row> }
   // No row outlasts its use.
   claim every row in @rows { row.current is not none or row.answered is not none }
+
+pub StreamTable is Bytes
 
 fn Terms.of(stream: Stream, cap: Rate?) -> Terms {
   proved require allows_minimum(cap, stream.minimum)
@@ -86,6 +93,11 @@ pub fn StreamTable.entrants(self) -> List<Entrant> {
   claim result == @current().map(each => each.entrant())
 
   @rows.filter_map(row => (try row.registered()).entrant())
+}
+
+// The bytes that each row's name and layers are written in, at most.
+pub fn StreamTable.varying_sizes(self) -> List<VaryingSize> {
+  @rows.map(row => VaryingSize(row.name.size + (row.current?.layers.size else 0) * layer_size))
 }
 
 // The lines of the last answer.
