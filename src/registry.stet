@@ -1,6 +1,6 @@
 // The table of open senders, which all requests share.
 import addr { Addr }
-import ./sender { Sender }
+import ./sender { PackedSender, Sender }
 
 pub const max_senders = 20_000
 const max_senders_per_address = 5_000
@@ -15,7 +15,7 @@ pub data SenderKey { address: Addr, token: Token }
 
 pub shared port Senders = Registry { open, find, save, close, close_silent, shrink }
 
-data Entry { sender: Sender, heard_at: MonotonicTime }
+data Entry { packed: PackedSender, heard_at: MonotonicTime }
 
 pub type Registry { senders: Map<SenderKey, Entry>, counts: Map<Addr, Int> }
   claim @senders.size <= max_senders
@@ -24,6 +24,11 @@ pub type Registry { senders: Map<SenderKey, Entry>, counts: Map<Addr, Int> }
 
 spec fn count_at(senders: Map<SenderKey, Entry>, address: Addr) -> Int {
   senders.entry_list().count(entry => entry.key.address == address)
+}
+
+// The table has this sender, and last heard from it at this time.
+spec fn Registry.keeps(self, key: SenderKey, sender: Sender, heard_at: MonotonicTime) -> Bool {
+  @senders.get(key) is some(entry) and entry.packed.sender == sender and entry.heard_at == heard_at
 }
 
 // No sender was opened, changed or closed, apart from the one that has this key.
@@ -41,29 +46,26 @@ pub fn Registry.open(edit self, key: SenderKey, now: MonotonicTime) -> Bool {
     and count_at(old @senders, key.address) < max_senders_per_address
   claim result == (has_room and not (old @senders).has(key))
   claim result or identical(self, old self)
-  claim if result {
-    @senders.get(key) == Entry { sender: Sender.new(), heard_at: now }
-  }
-
+  claim if result { @keeps(key, Sender.new(), now) }
   claim @differs_only_at(key, old self)
 
   if @senders.has(key) { return false }
   count = @counts.get(key.address) else 0
   if @senders.size >= max_senders or count >= max_senders_per_address { return false }
-  @senders[key] = Entry { sender: Sender.new(), heard_at: now }
+  @senders[key] = Entry { packed: Sender.new().pack(), heard_at: now }
   @counts[key.address] = count + 1
   true
 }
 
-pub fn Registry.find(self, key: SenderKey) -> Sender? { @senders.get(key)?.sender }
+pub fn Registry.find(self, key: SenderKey) -> Sender? { (try @senders.get(key)).packed.unpack() }
 
 pub fn Registry.save(edit self, key: SenderKey, take sender: Sender, now: MonotonicTime) {
-  claim @senders.get(key) == Entry { sender, heard_at: now }
+  claim @keeps(key, sender, now)
   claim @find(key) == sender
   claim @differs_only_at(key, old self)
 
   edit entry = @senders.get(key) else panic("only a sender that was just found is saved")
-  entry = Entry { sender, heard_at: now }
+  entry = Entry { packed: sender.pack(), heard_at: now }
 }
 
 // Does nothing if the sender isn't open.
