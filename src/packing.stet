@@ -40,7 +40,9 @@ pub fn Sender.pack(take self) -> PackedSender {
 
   room = @room()
   Sender { streams, last_change, last_estimate } = take self
-  written = bytes.encode(Fields { streams, last_change, last_estimate })
+  var written = List<u8>()
+  written.reserve(room)
+  bytes.encode_to(Fields { streams, last_change, last_estimate }, edit written)
   PackedSender { blocks: Blocks(written, room), sender: proof_only(old self) }
 }
 

@@ -19,8 +19,7 @@ pub type Weight = Int where 1 <= it <= max_weight
 pub type Hold = u16 where it <= max_hold
 
 // A name is one plain word, so it can't be mistaken for anything else in a reply or the log.
-pub type Name = Text
-  where 1 <= it.size <= max_name_size and it.bytes.all(byte => is_name_byte(byte))
+pub type Name = Text where 1 <= it.size <= max_name_size and it.bytes.skip(0, name_bytes) == it.size
 
 // The only rates that a stream's encoder makes, in rising order. A plain stream has none.
 pub type Layers = List<Rate>
@@ -70,6 +69,5 @@ pub fn spans(layers: [Rate], minimum: Rate, maximum: Rate) -> Bool {
   layers.is_empty() or (layers[0] == minimum and layers[layers.size - 1] == maximum)
 }
 
-fn is_name_byte(byte: u8) -> Bool {
-  byte.is_letter() or byte.is_digit() or byte is '-' | '_' | '.'
-}
+const name_bytes =
+  ascii_set_where(byte => byte.is_letter() or byte.is_digit() or byte is '-' | '_' | '.')
