@@ -4,14 +4,17 @@
 // page with anything in it counts as used. So if senders were kept as values of many sizes, the few
 // who outlast a crowd would keep most of its room taken. A freed block suits any sender.
 
-const block_size = 128
+pub const block_size = 128
 const link_size = 8
 const payload_size = block_size - link_size
 
 // A list of the blocks would be of any size itself, so they're linked.
 data Block { payload: [u8; payload_size], next: Box<Block>? }
 
-pub type Blocks { first: Box<Block>?, size: Size, pub readonly count: Size }
+// The bytes come from a list, which holds at most 2^48.
+pub type BlockCount = Int where 0 <= it <= (1 << 48) / payload_size
+
+pub type Blocks { first: Box<Block>?, size: Size, pub readonly count: BlockCount }
   claim @size <= payload_of(@first).size
 
 spec fn payload_of(chain: Box<Block>?) -> [u8] {

@@ -6,6 +6,7 @@ must only panic explicitly
 import cli
 import logging
 import net
+import runtime
 import serving
 import tasks
 import server/config
@@ -13,24 +14,26 @@ import ./privacy
 import ./protocol
 import ./registry { Registry, Senders }
 import ./service
-import ./stream
 
 // Requests only come in through `answer`, and nothing else is sent.
 claim never uses service.handle except [answer]
 claim never uses Udp except [Udp.listen, Udp.receive, answer]
 
 // Only a request or silence changes a sender.
-claim never uses Senders except [service.handle, Senders.close_silent, Senders.shrink]
+claim never uses Senders except [
+  service.handle,
+  Senders.close_silent,
+  Senders.refit,
+  Senders.memory_used,
+]
 
 // A longer datagram is dropped.
 const max_request_size = 1024
 
-// Each sender remembers its last change, which may have a longer name or more layers than the one
-// before, even when memory is short.
-const layer_size = 8
-
-const room_for_last_changes =
-  registry.max_senders * (stream.max_name_size + stream.max_layers * layer_size)
+// What the senders leave for memory that their leaving may not free. A socket that listens on every
+// address remembers its latest callers in up to 2.1 MB. The rest is for the runtime, for spare room
+// in the maps of senders, and for holes between their tokens.
+const overhead = 3_700_000
 
 data Options is cli.Cli {
   listen: net.Address,  // where senders send their requests
@@ -49,6 +52,15 @@ fn next_datagram(socket: net.Socket) -> tasks.Next<Datagram> {
     :refused | :timed_out => :not_yet
     :closed | :canceled | :malformed => :done
   }
+}
+
+// The senders are held to a fixed share of the memory, so that their room is the same after a crowd
+// as before it. The runtime's own measure is a backstop.
+fn may_grow() -> Bool {
+  limit = runtime.read(:memory_limit)
+  is_full =
+    limit is some(bytes) and Senders.memory_used() >= serving.Split.full.of(bytes) - overhead
+  not is_full and config.has_memory_for_growth()
 }
 
 fn answer(socket: net.Socket, datagram: Datagram) {
@@ -75,8 +87,7 @@ fn answer(socket: net.Socket, datagram: Datagram) {
   // Only a Unix socket's peers have no endpoint, and they can't be replied to.
   source = datagram.peer.endpoint() else return
   request = protocol.parse(datagram.bytes) else return
-  may_grow = config.has_memory_for_growth(room_for_last_changes)
-  reply = service.handle(source.address, request, may_grow)
+  reply = service.handle(source.address, request, may_grow())
 
   // A reply that can't be sent is like one that's lost on the way: the sender asks again.
   _ = Udp.reply(socket, datagram.peer, protocol.format(request, reply))

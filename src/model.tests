@@ -292,6 +292,7 @@ test "two senders' replies are the model's, whatever befalls their requests" (st
     :request(is_first_sender, ask, fate) = step else {
       _ = tasks.sleep(150s)
       Senders.close_silent(Clock.monotonic())
+      Senders.refit()
       for edit sender in senders {
         sender.silence += 150s
         if sender.silence >= 5m { sender.is_open = false }

@@ -21,7 +21,7 @@ spec fn fields_of(sender: Sender) -> Fields {
 
 // The most bytes that a sender is written in without its streams, but with its last estimate and a
 // last change that's a removal or a cap.
-const max_sender_bytes = 128
+const max_sender_bytes = 120
 
 // The same for a stream without its name and layers, but with its cap and its line in an answer.
 const max_row_bytes = 72

@@ -1,5 +1,6 @@
 // The table of open senders, which all requests share.
 import addr { Addr }
+import ./blocks
 import ./sender { PackedSender, Sender }
 
 pub const max_senders = 20_000
@@ -13,11 +14,22 @@ pub type Token = Text where it.size == 32
 // can't aim a large reply at someone else.
 pub data SenderKey { address: Addr, token: Token }
 
-pub shared port Senders = Registry { open, find, save, close, close_silent, shrink }
+pub shared port Senders = Registry { open, find, save, close, close_silent, refit, memory_used }
 
 data Entry { packed: PackedSender, heard_at: MonotonicTime }
 
-pub type Registry { senders: Map<SenderKey, Entry>, counts: Map<Addr, Int> }
+// The bytes of memory that each of these takes, as measured, with its share of a page or a map.
+const memory_per_block = blocks.block_size + 8
+const memory_per_entry = 128
+const memory_per_address = 48
+
+pub type Registry {
+  senders: Map<SenderKey, Entry>,
+  counts: Map<Addr, Int>,
+  block_count: Int,
+  spare: Size,  // how many more senders the maps are sure to have room for
+}
+  claim @block_count == @senders.values().sum(entry => entry.packed.blocks.count)
   claim @senders.size <= max_senders
   claim every _, count in @counts { 0 < count <= max_senders_per_address }
   claim every address: Addr { (@counts.get(address) else 0) == count_at(@senders, address) }
@@ -38,7 +50,18 @@ spec fn Registry.differs_only_at(self, key: SenderKey, before: Registry) -> Bool
   }
 }
 
-pub fn Registry.new() -> Registry { Registry { senders: Map(), counts: Map() } }
+pub fn Registry.new() -> Registry {
+  Registry { senders: Map(), counts: Map(), block_count: 0, spare: 0 }
+}
+
+// It depends only on the senders that are open, and not on who has come and gone.
+pub fn Registry.memory_used(self) -> Int {
+  claim if @senders.is_empty() { result == 0 }
+
+  @block_count * memory_per_block
+    + @senders.size * memory_per_entry
+    + @counts.size * memory_per_address
+}
 
 // Returns false if there's no room for another sender, or if the key is in use.
 pub fn Registry.open(edit self, key: SenderKey, now: MonotonicTime) -> Bool {
@@ -52,7 +75,11 @@ pub fn Registry.open(edit self, key: SenderKey, now: MonotonicTime) -> Bool {
   if @senders.has(key) { return false }
   count = @counts.get(key.address) else 0
   if @senders.size >= max_senders or count >= max_senders_per_address { return false }
-  @senders[key] = Entry { packed: Sender.new().pack(), heard_at: now }
+  if @spare == 0 { @refit() }
+  @spare -= 1
+  packed = Sender.new().pack()
+  @block_count += packed.blocks.count
+  @senders[key] = Entry { packed, heard_at: now }
   @counts[key.address] = count + 1
   true
 }
@@ -65,7 +92,9 @@ pub fn Registry.save(edit self, key: SenderKey, take sender: Sender, now: Monoto
   claim @differs_only_at(key, old self)
 
   edit entry = @senders.get(key) else panic("only a sender that was just found is saved")
-  entry = Entry { packed: sender.pack(), heard_at: now }
+  packed = sender.pack()
+  @block_count += packed.blocks.count - entry.packed.blocks.count
+  entry = Entry { packed, heard_at: now }
 }
 
 // Does nothing if the sender isn't open.
@@ -74,7 +103,8 @@ pub fn Registry.close(edit self, key: SenderKey) {
   claim @differs_only_at(key, old self)
   claim never panics
 
-  if @senders.swap_remove(key) is none { return }
+  entry = @senders.swap_remove(key) else return
+  @block_count -= entry.packed.blocks.count
   edit count = @counts.get(key.address) else panic("each open sender is counted")
   count -= 1
   if count == 0 { @counts.swap_remove(key.address) }
@@ -111,11 +141,25 @@ pub fn Registry.close_silent(edit self, now: MonotonicTime) {
   }
 }
 
-// A map keeps the room of the entries that it has lost. This takes time for each open sender, so
-// it isn't done at every close.
-pub fn Registry.shrink(edit self) {
-  claim self == old self
+// Gives each map a little more room than it needs. Left alone, a map keeps the room of the entries
+// that it has lost, and doubles when it's full. This takes time for each open sender, so it isn't
+// done at every close.
+pub fn Registry.refit(edit self) {
+  claim @senders == old @senders and @counts == old @counts and @spare > 0
 
-  @senders.shrink_to_fit()
-  @counts.shrink_to_fit()
+  @spare = @senders.size / 16 + 1
+  rebuild(edit @senders, @spare)
+  rebuild(edit @counts, @spare)
+}
+
+fn rebuild<K: Key + Owned, V: Owned>(edit map: Map<K, V>, spare: Size) {
+  claim identical(map.entry_list(), (old map).entry_list())
+
+  entries = replace(edit map, Map()).into_list()
+  map.reserve(entries.size + spare)
+  for at, (key, value) in take entries {
+    invariant identical(map.entry_list(), (old map).entry_list()[..at])
+
+    _ = map.put(key, value)
+  }
 }

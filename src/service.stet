@@ -15,7 +15,7 @@ pub fn keep_sweeping() {
 
   while tasks.sleep(sweep_interval) is :woke {
     Senders.close_silent(Clock.monotonic())
-    Senders.shrink()
+    Senders.refit()
   }
 }
 

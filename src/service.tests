@@ -124,9 +124,46 @@ test "no request makes a sender larger when memory is short" (steps: List<(Step,
   for turn, (step, may_grow) in steps {
     if step is :register(size, _) { names.push("a".repeat(size)) }
     before = measure(token, 3 * turn)
+    used_before = Senders.memory_used()
     _ = send(step.datagram(3 * turn + 1, token, names), may_grow)
+    expect may_grow or Senders.memory_used() <= used_before
     expect may_grow or measure(token, 3 * turn + 2) <= before
   }
+}
+
+// Opens a sender, and has it send each step.
+fn open_after(steps: [Step]) -> Token {
+  token = open()
+  var names: List<Text> = ["a"]
+  for number, step in steps {
+    if step is :register(size, _) { names.push("a".repeat(size)) }
+    _ = send(step.datagram(number, token, names))
+  }
+
+  token
+}
+
+test "senders that have gone leave the rest, and the memory in use, as they were" (
+  own_steps: List<Step>,
+  crowd: List<(List<Step>, Bool)>,
+) {
+  token = open_after(own_steps)
+  (sender, used) = (find(token), Senders.memory_used())
+  for (steps, is_closed) in crowd {
+    other = open_after(steps)
+    expect Senders.memory_used() > used
+    if is_closed { expect send("close 0 {other}") == :done }
+  }
+
+  _ = tasks.sleep(5m)
+  Senders.save(
+    SenderKey { address: home, token },
+    find(token) else panic("it's open"),
+    Clock.monotonic(),
+  )
+  Senders.close_silent(Clock.monotonic())
+  Senders.refit()
+  expect find(token) == sender and Senders.memory_used() == used
 }
 
 test "a refused request doesn't end a sender's silence" {
@@ -204,13 +241,28 @@ fn keep_estimating(token: Token) {
   }
 }
 
+// Other senders come and go, and the table is refitted behind them.
+fn keep_crowding() {
+  for _ in 0..2 {
+    token = open_growing()
+    pause()
+    expect send("close 0 {token}") == :done
+    pause()
+    Senders.refit()
+  }
+}
+
 test "no sender's rates ever add up to more than their estimate" {
   tokens = [open(), open(), open()]
   always(
     () => tokens.all(token => is_within_estimate(token)),
     () => {
       simulate(() => tasks.each_index(tokens.size, at => {
-        _ = tasks.all(() => keep_changing(tokens[at]), () => keep_estimating(tokens[at]))
+        _ = tasks.all(
+          () => keep_changing(tokens[at]),
+          () => keep_estimating(tokens[at]),
+          keep_crowding,
+        )
       }))
     },
   )
