@@ -11,10 +11,7 @@ const payload_size = block_size - link_size
 // A list of the blocks would be of any size itself, so they're linked.
 data Block { payload: [u8; payload_size], next: Box<Block>? }
 
-// The bytes come from a list, which holds at most 2^48.
-pub type BlockCount = Int where 0 <= it <= (1 << 48) / payload_size
-
-pub type Blocks { first: Box<Block>?, size: Size, pub readonly count: BlockCount }
+pub type Blocks { first: Box<Block>?, size: Size }
   claim @size <= payload_of(@first).size
 
 spec fn payload_of(chain: Box<Block>?) -> [u8] {
@@ -24,12 +21,14 @@ spec fn payload_of(chain: Box<Block>?) -> [u8] {
 
 pub spec fn Blocks.contents(self) -> [u8] { payload_of(@first)[..@size] }
 
+pub fn count_for(size: Size) -> Size { size.ceil_div(payload_size) }
+
 // They have space for at least `room` bytes, however few they hold.
 pub fn Blocks.new(take bytes: List<u8>, room: Size) -> Blocks {
   claim result.contents() == old bytes
 
   size = bytes.size
-  count = max(size, room).ceil_div(payload_size)
+  count = count_for(max(size, room))
   bytes.grow_to(count * payload_size, 0)
   var first: Box<Block>? = none
   for at in reverse 0..count {
@@ -40,14 +39,14 @@ pub fn Blocks.new(take bytes: List<u8>, room: Size) -> Blocks {
     first = Box.of(Block { payload, next: first })
   }
 
-  Blocks { first, size, count }
+  Blocks { first, size }
 }
 
 pub fn Blocks.bytes(self) -> List<u8> {
   claim result == @contents()
 
   var bytes = List<u8>()
-  bytes.reserve(@count * payload_size)
+  bytes.reserve(@size + payload_size)
   append_payload(edit bytes, @first)
   bytes.truncate(@size)
   bytes

@@ -6,7 +6,9 @@ test "bytes read back as they were kept, in as few blocks as have the room" {
   kept = List.filled_by(size, at => u8(at % 251))
   blocks = Blocks(kept, room)
   expect blocks.bytes() == kept
-  expect 120 * (blocks.count - 1) < max(size, room) <= 120 * blocks.count
+  var payload = List<u8>()
+  append_payload(edit payload, blocks.first)
+  expect payload.size == max(size, room).round_up(120)
 }
 
 test "a block is the size that it's meant to be" {

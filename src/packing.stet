@@ -8,8 +8,20 @@ data Fields is Bytes {
   last_estimate: NumberedEstimate?,
 }
 
-pub type PackedSender { pub readonly blocks: Blocks, pub readonly sender: ProofOnly<Sender> }
-  claim bytes.spells(@blocks.contents(), fields_of(@sender))
+type Form = whole(Box<Sender>) | packed(Blocks)
+
+// `block_count` is how many blocks it takes once it's packed.
+pub type KeptSender {
+  form: Form,
+  pub readonly block_count: u32,
+  pub readonly sender: ProofOnly<Sender>,
+}
+  claim match @form {
+    :whole(boxed) => boxed.value == @sender
+    :packed(packed) => bytes.spells(packed.contents(), fields_of(@sender))
+  }
+
+pub spec fn KeptSender.is_packed(self) -> Bool { @form is :packed(_) }
 
 spec fn fields_of(sender: Sender) -> Fields {
   Fields {
@@ -35,21 +47,35 @@ fn Sender.room(self) -> Size {
   max_sender_bytes + sizes.sum(size => max_row_bytes + size) + (sizes.max() else 0)
 }
 
-pub fn Sender.pack(take self) -> PackedSender {
-  claim result.sender == old self
+// It's left whole until `pack` is called.
+pub fn KeptSender.new(take sender: Sender) -> KeptSender {
+  claim result.sender == old sender
 
-  room = @room()
-  Sender { streams, last_change, last_estimate } = take self
+  block_count = u32.of(blocks.count_for(sender.room())) else panic("a sender has at most 512 rows")
+  KeptSender { form: :whole(Box.of(sender)), block_count, sender: proof_only(old sender) }
+}
+
+pub fn KeptSender.pack(edit self) {
+  claim @is_packed() and @sender == old @sender and @block_count == old @block_count
+
+  :whole(boxed) = @form else return
+  room = boxed.room()
+  Sender { streams, last_change, last_estimate } = boxed.value
   var written = List<u8>()
   written.reserve(room)
   bytes.encode_to(Fields { streams, last_change, last_estimate }, edit written)
-  PackedSender { blocks: Blocks(written, room), sender: proof_only(old self) }
+  @form = :packed(Blocks(written, room))
 }
 
-pub fn PackedSender.unpack(self) -> Sender {
+pub fn KeptSender.get(self) -> Sender {
   claim result == @sender
 
-  Fields { streams, last_change, last_estimate } =
-    bytes.try_decode<Fields>(@blocks.bytes()) else panic("a sender reads back as it was written")
-  Sender { streams, last_change, last_estimate }
+  match @form {
+    :whole(boxed) => boxed.value
+    :packed(packed) => {
+      Fields { streams, last_change, last_estimate } =
+        bytes.try_decode<Fields>(packed.bytes()) else panic("a sender reads back as it was written")
+      Sender { streams, last_change, last_estimate }
+    }
+  }
 }

@@ -1,7 +1,7 @@
 // The table of open senders, which all requests share.
 import addr { Addr }
 import ./blocks
-import ./sender { PackedSender, Sender }
+import ./sender { KeptSender, Sender }
 
 pub const max_senders = 20_000
 const max_senders_per_address = 5_000
@@ -16,7 +16,7 @@ pub data SenderKey { address: Addr, token: Token }
 
 pub shared port Senders = Registry { open, find, save, close, close_silent, refit, memory_used }
 
-data Entry { packed: PackedSender, heard_at: MonotonicTime }
+data Entry { kept: KeptSender, heard_at: MonotonicTime }
 
 // The bytes of memory that each of these takes, as measured, with its share of a page or a map.
 const memory_per_block = blocks.block_size + 8
@@ -28,8 +28,10 @@ pub type Registry {
   counts: Map<Addr, Int>,
   block_count: Int,
   spare: Size,  // how many more senders the maps are sure to have room for
+  last_saved: SenderKey?,
 }
-  claim @block_count == @senders.values().sum(entry => entry.packed.blocks.count)
+  claim @block_count == @senders.values().sum(entry => entry.kept.block_count)
+  claim every key, entry in @senders { @last_saved == key or entry.kept.is_packed() }
   claim @senders.size <= max_senders
   claim every _, count in @counts { 0 < count <= max_senders_per_address }
   claim every address: Addr { (@counts.get(address) else 0) == count_at(@senders, address) }
@@ -38,20 +40,19 @@ spec fn count_at(senders: Map<SenderKey, Entry>, address: Addr) -> Int {
   senders.entry_list().count(entry => entry.key.address == address)
 }
 
-// The table has this sender, and last heard from it at this time.
-spec fn Registry.keeps(self, key: SenderKey, sender: Sender, heard_at: MonotonicTime) -> Bool {
-  @senders.get(key) is some(entry) and entry.packed.sender == sender and entry.heard_at == heard_at
+// The sender that has this key, whether or not it's packed, and when it was last heard from.
+spec fn Registry.at(self, key: SenderKey) -> (Sender, MonotonicTime)? {
+  entry = try @senders.get(key)
+  (entry.kept.sender, entry.heard_at)
 }
 
 // No sender was opened, changed or closed, apart from the one that has this key.
 spec fn Registry.differs_only_at(self, key: SenderKey, before: Registry) -> Bool {
-  every other: SenderKey {
-    other == key or @senders.get(other) == before.senders.get(other)
-  }
+  every other: SenderKey { other == key or @at(other) == before.at(other) }
 }
 
 pub fn Registry.new() -> Registry {
-  Registry { senders: Map(), counts: Map(), block_count: 0, spare: 0 }
+  Registry { senders: Map(), counts: Map(), block_count: 0, spare: 0, last_saved: none }
 }
 
 // It depends only on the senders that are open, and not on who has come and gone.
@@ -69,7 +70,7 @@ pub fn Registry.open(edit self, key: SenderKey, now: MonotonicTime) -> Bool {
     and count_at(old @senders, key.address) < max_senders_per_address
   claim result == (has_room and not (old @senders).has(key))
   claim result or identical(self, old self)
-  claim if result { @keeps(key, Sender.new(), now) }
+  claim if result { @at(key) == (Sender.new(), now) }
   claim @differs_only_at(key, old self)
 
   if @senders.has(key) { return false }
@@ -77,24 +78,34 @@ pub fn Registry.open(edit self, key: SenderKey, now: MonotonicTime) -> Bool {
   if @senders.size >= max_senders or count >= max_senders_per_address { return false }
   if @spare == 0 { @refit() }
   @spare -= 1
-  packed = Sender.new().pack()
-  @block_count += packed.blocks.count
-  @senders[key] = Entry { packed, heard_at: now }
+  var kept = KeptSender(Sender.new())
+  kept.pack()
+  @block_count += kept.block_count
+  @senders[key] = Entry { kept, heard_at: now }
   @counts[key.address] = count + 1
   true
 }
 
-pub fn Registry.find(self, key: SenderKey) -> Sender? { (try @senders.get(key)).packed.unpack() }
+pub fn Registry.find(self, key: SenderKey) -> Sender? { (try @senders.get(key)).kept.get() }
 
+// Requests come in bursts, so a sender is only packed when another one is saved.
 pub fn Registry.save(edit self, key: SenderKey, take sender: Sender, now: MonotonicTime) {
-  claim @keeps(key, sender, now)
+  claim @at(key) == (sender, now)
   claim @find(key) == sender
   claim @differs_only_at(key, old self)
 
+  if @last_saved != key {
+    if @last_saved is some(other) and edit @senders.get(other) is some(earlier) {
+      earlier.kept.pack()
+    }
+
+    @last_saved = key
+  }
+
   edit entry = @senders.get(key) else panic("only a sender that was just found is saved")
-  packed = sender.pack()
-  @block_count += packed.blocks.count - entry.packed.blocks.count
-  entry = Entry { packed, heard_at: now }
+  kept = KeptSender(sender)
+  @block_count += Int(kept.block_count) - entry.kept.block_count
+  entry = Entry { kept, heard_at: now }
 }
 
 // Does nothing if the sender isn't open.
@@ -104,7 +115,7 @@ pub fn Registry.close(edit self, key: SenderKey) {
   claim never panics
 
   entry = @senders.swap_remove(key) else return
-  @block_count -= entry.packed.blocks.count
+  @block_count -= entry.kept.block_count
   edit count = @counts.get(key.address) else panic("each open sender is counted")
   count -= 1
   if count == 0 { @counts.swap_remove(key.address) }

@@ -5,7 +5,10 @@ test "a sender is unpacked as it was packed" (steps: List<(Change, Rate?)>) {
   for number, (change, estimate) in steps {
     sender.apply(number, change, may_grow: true) catch _ {}
     if estimate is some(rate) { _ = sender.divide(number, rate) }
-    expect sender.pack().unpack() == sender
+    var kept = KeptSender(sender)
+    expect kept.get() == sender
+    kept.pack()
+    expect kept.form is :packed(_) and kept.get() == sender
   }
 }
 
@@ -38,5 +41,7 @@ test "the widest caps, answers and last changes fit in the room that a sender wa
   }
 
   sender.apply(1 << 56, last_change, may_grow: false)
-  expect sender.room() == room and sender.pack().blocks.bytes().size <= room
+  var kept = KeptSender(sender)
+  kept.pack()
+  expect sender.room() == room and kept.form is :packed(packed) and packed.bytes().size <= room
 }
