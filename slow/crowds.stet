@@ -1,9 +1,10 @@
 // The checks of a server's room that are too slow for the gate. They take about six minutes:
 //
 //     stet build && PROGRAM=tmp/main stet run slow/crowds.stet
+import net
 import tasks
 import ../test/drawing
-import ../test/rooms { max_senders, with_server }
+import ../test/rooms { Caller, max_senders, max_streams, with_server }
 
 // Five minutes of silence, and then the wait for the next sweep.
 const time_to_be_closed = 5m + 10s
@@ -18,6 +19,40 @@ fn try_silent_crowd() {
   rooms.expect_room("a silent crowd", room, with_server("16M", rooms.room))
 }
 
+// Returns its token, or none if the server was out of memory.
+fn add_sender(caller: Caller, stream_count: Size) -> Text? {
+  token = try caller.open()
+  for at in 0..stream_count {
+    _ = try caller.ask_to_grow(
+      "register {at} {token} {at.zero_pad(64)} 1 1 8 1 layers=1,2,3,4,5,6,7,8"
+    )
+  }
+
+  token
+}
+
+// Takes all the memory that it can. A few of one crowd keep its pages in use, a second one fills
+// the maps of senders, the socket then hears from many new ports, and nobody reads the log.
+fn try_estimates_after_crowds(server: net.Port) {
+  callers = List.filled_by(5, address => Caller(server, address))
+  token = add_sender(callers[0], max_streams) else panic("there was no room for any sender")
+  var first_crowd = List<Text>()
+  while add_sender(callers[0], stream_count: 10) is some(other) { first_crowd.push(other) }
+  for at, other in first_crowd {
+    if at % 20 != 0 { callers[0].expect_reply("close 1 {other}", "ok close 1\n") }
+  }
+
+  _ = tasks.sleep(rooms.grace)
+  for at in 0..max_senders - 500 { _ = callers[1 + at % 4].open() }
+  while add_sender(callers[0], max_streams) is not none {}
+  for address in 5..40_000 { _ = Caller(server, address).ask("close 1 {token}") }
+
+  paused = List.filled_by(max_streams, at => "{at.zero_pad(64)} 0 paused\n").join("")
+  for number in 0..200 {
+    callers[0].expect_reply("estimate {number} {token} 0", "ok estimate {number} 0\n{paused}")
+  }
+}
+
 // The last two leave thousands of senders on a nearly full server that listens on every address.
 // They need a plain build, since the gate's development build takes more memory for each value.
 const seeds = [8, 9, 10, 11, 12, 13, 14, 15, 16, 17, 18, 19, 20, 141]
@@ -25,6 +60,7 @@ const seeds = [8, 9, 10, 11, 12, 13, 14, 15, 16, 17, 18, 19, 20, 141]
 fn main() {
   _ = tasks.all(
     try_silent_crowd,
+    () => with_server("16M", "0.0.0.0", log: :pipe, try_estimates_after_crowds),
     () => rooms.try_crowds("64M"),
     () => tasks.each_index(seeds.size, max_tasks: 4, at => drawing.try_crowd(seeds[at])),
   )

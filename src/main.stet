@@ -25,15 +25,18 @@ claim never uses Senders except [
   Senders.close_silent,
   Senders.refit,
   Senders.memory_used,
+  Senders.memory_in_holes,
 ]
 
 // A longer datagram is dropped.
 const max_request_size = 1024
 
-// What the senders leave for memory that their leaving may not free. A socket that listens on every
-// address remembers its latest callers in up to 2.1 MB. The rest is for the runtime, for spare room
-// in the maps of senders, and for holes between their tokens.
-const overhead = 3_700_000
+// This may be taken at any time, even on a full server. A socket that listens on every address
+// remembers its latest callers in up to 2.1 MB, and keeps that after they've gone.
+const reserve = 2_600_000
+
+// This is for the runtime, for spare room in the maps of senders, and for holes between tokens.
+const overhead = 1_100_000
 
 data Options is cli.Cli {
   listen: net.Address,  // where senders send their requests
@@ -55,12 +58,16 @@ fn next_datagram(socket: net.Socket) -> tasks.Next<Datagram> {
 }
 
 // The senders are held to a fixed share of the memory, so that their room is the same after a crowd
-// as before it. The runtime's own measure is a backstop.
+// as before it.
 fn may_grow() -> Bool {
-  limit = runtime.read(:memory_limit)
-  is_full =
-    limit is some(bytes) and Senders.memory_used() >= serving.Split.full.of(bytes) - overhead
-  not is_full and config.has_memory_for_growth()
+  limit = runtime.read(:memory_limit) else return config.has_memory_for_growth()
+  share = serving.Split.full.of(limit) - reserve - overhead
+  used = Senders.memory_used()
+
+  // The maps of senders can't use the holes that freed blocks leave. If the two together may have
+  // taken the reserve, the runtime has to show that it's still there.
+  is_reserve_at_risk = used + Senders.memory_in_holes() >= share + overhead
+  used < share and config.has_memory_for_growth(if is_reserve_at_risk { reserve } else { 0 })
 }
 
 fn answer(socket: net.Socket, datagram: Datagram) {

@@ -14,7 +14,16 @@ pub type Token = Text where it.size == 32
 // can't aim a large reply at someone else.
 pub data SenderKey { address: Addr, token: Token }
 
-pub shared port Senders = Registry { open, find, save, close, close_silent, refit, memory_used }
+pub shared port Senders = Registry {
+  open,
+  find,
+  save,
+  close,
+  close_silent,
+  refit,
+  memory_used,
+  memory_in_holes,
+}
 
 data Entry { kept: KeptSender, heard_at: MonotonicTime }
 
@@ -27,10 +36,12 @@ pub type Registry {
   senders: Map<SenderKey, Entry>,
   counts: Map<Addr, Int>,
   block_count: Int,
-  spare: Size,  // how many more senders the maps are sure to have room for
+  most_blocks: Int,  // the highest that `block_count` has been
+  spare: Size,       // how many more senders the maps are sure to have room for
   last_saved: SenderKey?,
 }
   claim @block_count == @senders.values().sum(entry => entry.kept.block_count)
+  claim @block_count <= @most_blocks <= max_senders * u32.max_value()
   claim every key, entry in @senders { @last_saved == key or entry.kept.is_packed() }
   claim @senders.size <= max_senders
   claim every _, count in @counts { 0 < count <= max_senders_per_address }
@@ -52,7 +63,14 @@ spec fn Registry.differs_only_at(self, key: SenderKey, before: Registry) -> Bool
 }
 
 pub fn Registry.new() -> Registry {
-  Registry { senders: Map(), counts: Map(), block_count: 0, spare: 0, last_saved: none }
+  Registry {
+    senders: Map(),
+    counts: Map(),
+    block_count: 0,
+    most_blocks: 0,
+    spare: 0,
+    last_saved: none,
+  }
 }
 
 // It depends only on the senders that are open, and not on who has come and gone.
@@ -63,6 +81,9 @@ pub fn Registry.memory_used(self) -> Int {
     + @senders.size * memory_per_entry
     + @counts.size * memory_per_address
 }
+
+// The most that freed blocks could still be taking, in pages that other blocks keep in use.
+pub fn Registry.memory_in_holes(self) -> Int { (@most_blocks - @block_count) * memory_per_block }
 
 // Returns false if there's no room for another sender, or if the key is in use.
 pub fn Registry.open(edit self, key: SenderKey, now: MonotonicTime) -> Bool {
@@ -81,6 +102,7 @@ pub fn Registry.open(edit self, key: SenderKey, now: MonotonicTime) -> Bool {
   var kept = KeptSender(Sender.new())
   kept.pack()
   @block_count += kept.block_count
+  @most_blocks = max(@most_blocks, @block_count)
   @senders[key] = Entry { kept, heard_at: now }
   @counts[key.address] = count + 1
   true
@@ -105,6 +127,7 @@ pub fn Registry.save(edit self, key: SenderKey, take sender: Sender, now: Monoto
   edit entry = @senders.get(key) else panic("only a sender that was just found is saved")
   kept = KeptSender(sender)
   @block_count += Int(kept.block_count) - entry.kept.block_count
+  @most_blocks = max(@most_blocks, @block_count)
   entry = Entry { kept, heard_at: now }
 }
 

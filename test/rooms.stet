@@ -101,12 +101,17 @@ pub fn try_crowds(memory: Str, host: Str = "127.0.0.1", turns: Int = 1) {
   expect_room("{crowds} with {memory} on {host}", room_left, with_server(memory, host, room))
 }
 
-pub fn with_server<T: Owned>(memory: Str, host: Str = "127.0.0.1", work: fn(net.Port) -> T) -> T {
+pub fn with_server<T: Owned>(
+  memory: Str,
+  host: Str = "127.0.0.1",
+  log: exec.Stdio = :default,
+  work: fn(net.Port) -> T,
+) -> T {
   program = Env.get("PROGRAM") else panic("PROGRAM isn't set")
   command =
     exec.any_program("env", ["STET_MEMORY={memory}", copy Str(program), "--listen", "{host}:0"])
-  :started(server) =
-    exec.start(command, exec.Start { output: :pipe }) else panic("the server didn't start")
+  :started(server) = exec.start(command, exec.Start { output: :pipe, error: log })
+    else panic("the server didn't start")
   line = Exec.stream(server, :output)?.next() else panic("the server didn't start")
   number = line.trim().cut_last(':').1?.to_int() else panic("the server didn't say its port")
   outcome = work(net.Port.of(number) else panic("that's a port"))
