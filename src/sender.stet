@@ -306,6 +306,7 @@ pub fn Sender.divide(edit self, number: Size, estimate: Rate) -> Response fails 
   @last_estimate = NumberedEstimate { number, estimate }
   spec before = @streams.current()
   proof names_are_answered(@streams.entrants(), made, answer.lines)
+  proof entrants_keep_names(before)
   @streams.record(answer.lines)
   proof holds_are_kept(before, @streams.current(), made.entrants(), answer.lines)
   proof caps_are_kept(before, made.entrants(), answer.lines)
@@ -320,6 +321,11 @@ proof fn names_are_answered(entrants: [Entrant], made: Division, lines: [Line]) 
   prove lines.map(line => line.name) == made.entrants().map(entrant => entrant.stream.name)
 
   permutation_map(made.entrants(), entrants, entrant => entrant.stream.name)
+}
+
+proof fn entrants_keep_names(streams: [Registered]) {
+  claim streams.map(each => each.entrant()).map(entrant => entrant.stream.name)
+    == streams.map(each => each.stream.name)
 }
 
 // The line that has a stream's name is that stream's, since no other has the name.
