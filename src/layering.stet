@@ -206,9 +206,11 @@ fn steps_in_order(entrants: [Entrant]) -> List<Step> {
 
   var steps = List<Step>()
   for at, entrant in entrants {
+    // The streams so far have all of their steps.
     invariant has_every_step(steps, entrants[..at])
 
     for layer in 1..entrant.stream.layers.size {
+      // Each step belongs to a stream.
       invariant every step in steps {
         step.turn.at < entrants.size and is_step_of(step, entrants[step.turn.at].stream)
       }

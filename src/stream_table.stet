@@ -257,6 +257,7 @@ proof fn order_is_restored(placed: [PlacedLine], lines: [Line]) {
 
   sorted = placed.sorted_by(each => each.place)
   prove every at in 0..sorted.size { sorted[at].place == at } by {
+    // It can't be any lower, since the earlier lines need places.
     places_are_spread(sorted, 0, at)
 
     // It can't be any higher, since the later lines need places too.
