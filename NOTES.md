@@ -1,7 +1,12 @@
 # Notes
 
 ## Open questions about the spec
-None.
+- **May a very small server take fewer new senders while a crowd's last few stay?** The room that
+  senders with streams leave can always be used for streams. But while some of them stay, it may be
+  no use for the table that lists senders. If that table then grows by over 1 MB, rule 17 clashes
+  with rule 9, which wins: the server only grows while the runtime shows 2.6 MB to spare. With 16M
+  and one in twenty of a full server staying, that meant 8,300 new senders at their own addresses,
+  or 14,700 at four, where a fresh server takes over 19,700. It didn't happen with 24M or more.
 
 ## Rules that must always hold
 1. The rates in an answer never add up to more than its estimate.
@@ -29,6 +34,10 @@ None.
 14. Lifting a cap leaves the stream with just the terms that I last registered.
 15. A `cap` is never refused for lack of memory.
 16. A request is only a `bad_request` for what's in its own words, whatever streams and caps I have.
+17. Senders that have gone don't use up the server's room. Within 15 seconds, it takes at least 90%
+    as many streams as a fresh one that has only the remaining senders, except as asked above.
+18. While my sender is open it gets the same answers, whoever else comes and goes. Others can only
+    affect whether there's memory for a new name or more layers.
 
 ## Other rules
 - Nothing runs below a paused stream, even a stream whose minimum would fit or is 0, and even if the

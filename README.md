@@ -72,10 +72,15 @@ A refusal is `error VERB N REASON`, and changes nothing:
 | `out_of_memory` | The server has no room for this `open`, for a stream with a new name, or for more layers than a stream has |
 
 No other request is refused for lack of memory, so an estimate gets the same answer however full the
-server is. Its memory limit is `STET_MEMORY`, or else the container's or the machine's, and it stops
-growing 2.6 MB short of 70% of that. With every limit above reached it uses 1.0 GB, or 1.3 GB if
-every stream has 8 layers. If every sender has also swapped all of its streams since its last
-estimate, those become 1.9 GB and 2.2 GB. `STET_MEMORY=3G` is enough for that. Caps add nothing.
+server is. Its memory limit is `STET_MEMORY`, or else the container's or the machine's, and its
+senders may take up to 3.7 MB short of 70% of that. With every limit above reached it uses 0.8 GB,
+or 1.1 GB if every stream has 8 layers. If every sender has also swapped all of its streams since
+its last estimate, those become 1.5 GB and 1.9 GB. `STET_MEMORY=3G` is enough for that. Caps add
+nothing.
+
+Within 15 seconds of a sender being closed, by `close` or by silence, its room is there for others.
+The server then takes at least 90% as many streams as a fresh one that has only the remaining
+senders. NOTES.md has the one exception, for thousands of new senders on a very small server.
 
 ### Layers and holds
 
@@ -165,8 +170,9 @@ For every request:
 - It's read just as it was written. Words that fit a row of the protocol's table are read as that
   request, and no other words are.
 - It's carried out once, for the address that it came from, and its one reply is addressed there.
-- It only reaches the sender that has both its token and its address. Nothing that it learns from
-  the table of senders depends on another sender's streams. A token is 16 random bytes.
+- It only reaches the sender that has both its token and its address. Apart from whether memory is
+  short, nothing that it learns from the table of senders depends on another sender's streams. A
+  token is 16 random bytes.
 - An open sender's new estimate is never refused, even if memory is short, and is divided among the
   streams that it has, each exactly once. That division is passed to the log once, and each stream
   remembers what it got.
@@ -188,7 +194,10 @@ For every request:
 For the table of senders:
 - It keeps both limits on senders, and only turns a new token away if one of them has been reached.
 - A new sender has no streams. A sender is found just as it was last saved, and a closed one isn't.
-- Opening, changing or closing one sender leaves the others as they were.
+- Opening, changing or closing one sender leaves the others as they were, and so does giving back
+  the room of closed ones.
+- It counts only the blocks of memory that its open senders were given, and counts no memory as in
+  use once they've all gone.
 - A sweep closes exactly the senders that have been silent for too long by the server's clock.
 
 No request can make the parsing or the division overflow, or read out of range.
@@ -197,10 +206,10 @@ No request can make the parsing or the division overflow, or read out of range.
 
 - They're about one request, or one change to the table. That nothing comes between finding a sender
   and saving it rests on an `atomic` block.
-- They're about requests that finish, and one that crashed would get no reply. Three things that
+- They're about requests that finish, and one that crashed would get no reply. Five things that
   would crash it are checked on every call, and not proved: that a sender is still open when it's
-  saved, that a stream is still there when it's changed, and that each stream's line is found when
-  an answer is stored.
+  saved, that its size fits in its count of blocks, that it can be unpacked at all, that a stream is
+  still there when it's changed, and that each stream's line is found when an answer is stored.
 - They take each limit, and the characters of a name, from the code. Tests compare those with the
   numbers on this page.
 - They read a datagram after any bytes that aren't UTF-8 have been replaced, and take any word of 32
@@ -221,5 +230,8 @@ the other tests cover:
 - Noticing that memory is short, and that an `open` is then refused. That the requests which are
   still accepted don't make a sender larger, apart from the name and layers in its last change,
   and that a full server still has room to reply.
+- That a crowd's room really comes back. test/closed_crowds.stet and test/drawn_crowds.stet compare
+  the built server with a fresh one. slow/crowds.stet has the longer cases, and says how to run
+  them.
 - That the sweep for silent senders runs.
 - The text of the log, and that a log which isn't read doesn't hold up answers.
