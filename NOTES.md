@@ -4,9 +4,9 @@
 - **May a very small server take fewer new senders while a crowd's last few stay?** The room that
   senders with streams leave can always be used for streams. But while some of them stay, it may be
   no use for the table that lists senders. If that table then grows by over 1 MB, rule 17 clashes
-  with rule 9, which wins: the server only grows while the runtime shows 2.6 MB to spare. With 16M
-  and one in twenty of a full server staying, that meant 8,300 new senders at their own addresses,
-  or 14,700 at four, where a fresh server takes over 19,700. It didn't happen with 24M or more.
+  with rule 9, which wins: the server only grows while the runtime shows 3.1 MB to spare. With 16M
+  and one in twenty of a full server staying, that meant 7,700 new senders at their own addresses,
+  or 10,600 at four, where a fresh server takes over 19,700. It didn't happen with 24M or more.
 
 ## Rules that must always hold
 1. The rates in an answer never add up to more than its estimate.

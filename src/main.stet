@@ -31,12 +31,16 @@ claim never uses Senders except [
 // A longer datagram is dropped.
 const max_request_size = 1024
 
-// This may be taken at any time, even on a full server. A socket that listens on every address
-// remembers its latest callers in up to 2.1 MB, and keeps that after they've gone.
-const reserve = 2_600_000
+// This may be taken at any time, even on a full server, by a log that isn't read or by the socket.
+// One that listens on every address remembers its latest callers in up to 2.1 MB, and keeps that
+// after they've gone.
+const reserve = 3_100_000
 
-// This is for the runtime, for spare room in the maps of senders, and for holes between tokens.
-const overhead = 1_100_000
+// This is for the runtime, and for spare room in the maps of senders.
+const overhead = 600_000
+
+// The senders and their holes may pass their share by this much, since the runtime lets off some.
+const max_overrun = 1_000_000
 
 data Options is cli.Cli {
   listen: net.Address,  // where senders send their requests
@@ -66,7 +70,7 @@ fn may_grow() -> Bool {
 
   // The maps of senders can't use the holes that freed blocks leave. If the two together may have
   // taken the reserve, the runtime has to show that it's still there.
-  is_reserve_at_risk = used + Senders.memory_in_holes() >= share + overhead
+  is_reserve_at_risk = used + Senders.memory_in_holes() >= share + max_overrun
   used < share and config.has_memory_for_growth(if is_reserve_at_risk { reserve } else { 0 })
 }
 
