@@ -2,11 +2,11 @@
 
 ## Open questions about the spec
 - **May a very small server take fewer new senders while a crowd's last few stay?** The room that
-  senders with streams leave can always be used for streams. But while some of them stay, it may be
+  senders with streams leave can be used for other streams. But while some of them stay, it may be
   no use for the table that lists senders. If that table then grows by over 1 MB, rule 17 clashes
   with rule 9, which wins: the server only grows while the runtime shows 3.1 MB to spare. With 16M
   and one in twenty of a full server staying, that meant 7,700 new senders at their own addresses,
-  or 10,600 at four, where a fresh server takes over 19,700. It didn't happen with 24M or more.
+  or 10,600 at four, where a fresh server takes over 19,700. With 24M or more, none was refused.
 
 ## Rules that must always hold
 1. The rates in an answer never add up to more than its estimate.
