@@ -53,14 +53,14 @@ fn try_estimates_after_crowds(server: net.Port) {
   }
 }
 
-// The last two leave thousands of senders on a nearly full server that listens on every address.
+// The last two leave thousands of senders on a nearly full server that has the wildcard host.
 // They need a plain build, since the gate's development build takes more memory for each value.
 const seeds = [8, 9, 10, 11, 12, 13, 14, 15, 16, 17, 18, 19, 20, 141]
 
 fn main() {
   _ = tasks.all(
     try_silent_crowd,
-    () => with_server("16M", "0.0.0.0", log: :pipe, try_estimates_after_crowds),
+    () => with_server("16M", rooms.wildcard_host(), log: :pipe, try_estimates_after_crowds),
     () => rooms.try_crowds("64M"),
     () => tasks.each_index(seeds.size, max_tasks: 4, at => drawing.try_crowd(seeds[at])),
   )

@@ -39,7 +39,7 @@ fn main() {
     () => rooms.try_crowds("18M"),
     () => rooms.try_crowds("20M"),
     () => rooms.try_crowds("18M", turns: 3),
-    () => rooms.try_crowds("16M", host: "0.0.0.0"),
+    () => rooms.try_crowds("16M", host: rooms.wildcard_host()),
     try_crowd_during_call,
   )
 }

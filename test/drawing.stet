@@ -23,7 +23,7 @@ data Member { address: Int, token: Text, streams: List<Text> }
 fn Crowd.draw(edit rng: random.Rng) -> Crowd {
   Crowd {
     memory: "{rng.between(16, 20)}M",
-    host: if rng.chance(0.5) { "0.0.0.0" } else { "127.0.0.1" },
+    host: if rng.chance(0.5) { rooms.wildcard_host() } else { rooms.loopback },
     address_count: if rng.chance(0.5) { 4 } else { max_senders },
     most_streams: [0, 1, 4, 20, max_streams][rng.below(5)],
     longest_name: rng.between(3, 64),

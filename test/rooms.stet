@@ -10,6 +10,17 @@ pub const max_streams = 256
 // The owner allows this long for a closed sender's room to come back.
 pub const grace = 15s
 
+pub const loopback = "127.0.0.1"
+
+// The host for a case that's about listening on every address. That opens a port to the whole
+// network, so it's loopback too, unless whoever runs the script sets WILDCARD_HOST.
+pub fn wildcard_host() -> Text {
+  named = Text(Str(Env.get("WILDCARD_HOST") else return loopback))
+
+  // To the server, an empty host would mean every address.
+  if named.is_blank() { loopback } else { named }
+}
+
 pub type Caller { socket: net.Socket, server: net.Port }
 
 // It sends from the loopback address that has this number.
@@ -87,7 +98,7 @@ pub fn expect_room(what: Str, room: Int, fresh_room: Int) {
 }
 
 // `turns` crowds open and close, in which each sender has an address of its own.
-pub fn try_crowds(memory: Str, host: Str = "127.0.0.1", turns: Int = 1) {
+pub fn try_crowds(memory: Str, host: Str = loopback, turns: Int = 1) {
   room_left = with_server(memory, host, server => {
     for _ in 0..turns {
       close_crowd(server, open_crowd(server, max_senders, address_count: max_senders))
@@ -103,7 +114,7 @@ pub fn try_crowds(memory: Str, host: Str = "127.0.0.1", turns: Int = 1) {
 
 pub fn with_server<T: Owned>(
   memory: Str,
-  host: Str = "127.0.0.1",
+  host: Str = loopback,
   log: exec.Stdio = :default,
   work: fn(net.Port) -> T,
 ) -> T {
