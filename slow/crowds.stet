@@ -3,8 +3,10 @@
 //     stet build && PROGRAM=tmp/main stet run slow/crowds.stet
 import net
 import tasks
+import ../test/callers { Caller }
 import ../test/drawing
-import ../test/rooms { Caller, max_senders, max_streams, with_server }
+import ../test/rooms
+import ../test/servers { max_senders, max_streams, with_server }
 
 // Five minutes of silence, and then the wait for the next sweep.
 const time_to_be_closed = 5m + 10s
@@ -21,7 +23,7 @@ fn try_silent_crowd() {
 
 // Returns its token, or none if the server was out of memory.
 fn add_sender(caller: Caller, stream_count: Size) -> Text? {
-  token = try caller.open()
+  token = try caller.try_open()
   for at in 0..stream_count {
     _ = try caller.ask_to_grow(
       "register {at} {token} {at.zero_pad(64)} 1 1 8 1 layers=1,2,3,4,5,6,7,8"
@@ -43,7 +45,7 @@ fn try_estimates_after_crowds(server: net.Port) {
   }
 
   _ = tasks.sleep(rooms.grace)
-  for at in 0..max_senders - 500 { _ = callers[1 + at % 4].open() }
+  for at in 0..max_senders - 500 { _ = callers[1 + at % 4].try_open() }
   while add_sender(callers[0], max_streams) is not none {}
   for address in 5..40_000 { _ = Caller(server, address).ask("close 1 {token}") }
 
@@ -60,7 +62,7 @@ const seeds = [8, 9, 10, 11, 12, 13, 14, 15, 16, 17, 18, 19, 20, 141]
 fn main() {
   _ = tasks.all(
     try_silent_crowd,
-    () => with_server("16M", rooms.wildcard_host(), log: :pipe, try_estimates_after_crowds),
+    () => with_server("16M", servers.wildcard_host(), log: :pipe, try_estimates_after_crowds),
     () => rooms.try_crowds("64M"),
     () => tasks.each_index(seeds.size, max_tasks: 4, at => drawing.try_crowd(seeds[at])),
   )

@@ -1,7 +1,9 @@
 // Checks that the built server has its room back once a crowd has closed.
 import net
 import tasks
-import ./rooms { Caller, max_senders, with_server }
+import ./callers { Caller }
+import ./rooms
+import ./servers { max_senders, with_server }
 
 fn answer(number: Int, estimate: Int, camera: Str) -> Text {
   "ok estimate {number} {estimate}\naudio 64000 running\ncamera {camera}\n"
@@ -10,8 +12,8 @@ fn answer(number: Int, estimate: Int, camera: Str) -> Text {
 // Makes a call whose camera is held, and returns the server's room at its end. `meanwhile` runs in
 // the middle of the hold.
 fn room_after_call(server: net.Port, meanwhile: fn()) -> Int {
-  app = Caller(server, 0)
-  token = app.open() else panic("there was no room for any sender")
+  app = Caller(server)
+  token = app.open()
   camera = "camera 1 150000 1500000 1 layers=150000,500000,1500000 hold=2"
   app.expect_reply("register 1 {token} audio 2 32000 64000 1", "ok register 1\n")
   app.expect_reply("register 2 {token} {camera}", "ok register 2\n")
@@ -39,7 +41,7 @@ fn main() {
     () => rooms.try_crowds("18M"),
     () => rooms.try_crowds("20M"),
     () => rooms.try_crowds("18M", turns: 3),
-    () => rooms.try_crowds("16M", host: rooms.wildcard_host()),
+    () => rooms.try_crowds("16M", host: servers.wildcard_host()),
     try_crowd_during_call,
   )
 }

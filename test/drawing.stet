@@ -4,7 +4,9 @@
 import net
 import random
 import tasks
-import ./rooms { Caller, max_senders, max_streams, with_server }
+import ./callers { Caller }
+import ./rooms
+import ./servers { max_senders, max_streams, with_server }
 
 // Each sender's streams are drawn from within these limits.
 data Crowd {
@@ -23,7 +25,7 @@ data Member { address: Int, token: Text, streams: List<Text> }
 fn Crowd.draw(edit rng: random.Rng) -> Crowd {
   Crowd {
     memory: "{rng.between(16, 20)}M",
-    host: if rng.chance(0.5) { rooms.wildcard_host() } else { rooms.loopback },
+    host: if rng.chance(0.5) { servers.wildcard_host() } else { servers.loopback },
     address_count: if rng.chance(0.5) { 4 } else { max_senders },
     most_streams: [0, 1, 4, 20, max_streams][rng.below(5)],
     longest_name: rng.between(3, 64),
@@ -44,7 +46,7 @@ fn Crowd.draw_streams(self, edit rng: random.Rng) -> List<Text> {
 // Opens a sender, registers as many of its streams as there's room for, and has them all paused.
 fn join(server: net.Port, address: Int, streams: [Text]) -> Member? {
   caller = Caller(server, address)
-  var member = Member { address, token: try caller.open(), streams: [] }
+  var member = Member { address, token: try caller.try_open(), streams: [] }
   for at, stream in streams {
     if caller.ask_to_grow("register {at} {member.token} {stream}") is none { break }
     member.streams.push(stream)

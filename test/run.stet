@@ -1,66 +1,38 @@
 // Runs the built server over real sockets: with the largest senders, with as many senders as one
-// address may have, with too little memory, and with a log that nobody reads. PROGRAM is the
-// server's path, and PORT is a free port.
-import exec
+// address may have, with too little memory, and with a log that nobody reads.
 import net
-import settings
 import tasks
+import ./callers { Caller }
+import ./servers { max_senders_per_address, max_streams, with_server }
 
 const max_rate = 1_000_000_000_000
-const max_streams = 256
-const max_senders_per_address = 5_000
 const socket_count = 50
 
-fn connect(port: net.Port) -> net.Socket {
-  :ok(socket) = Udp.connect("127.0.0.1", port) else panic("couldn't open a socket")
-  socket
-}
-
-fn ask(socket: net.Socket, request: Str) -> Text {
-  var reply = List<u8>()
-  if Udp.write(socket, request) is not :sent { panic("couldn't send {request}") }
-  if tasks.limit_waits(20s, () => Udp.receive(socket, edit reply, 65_000)) is not :ok(_, _) {
-    panic("no reply to {request}")
-  }
-
-  reply.utf8_lossy()
-}
-
-fn expect_reply(socket: net.Socket, request: Str, expected: Str) {
-  reply = ask(socket, request)
-  if reply != expected { panic("{request} was answered with {reply}") }
-}
-
-fn open(socket: net.Socket) -> Text {
-  reply = ask(socket, "open 0")
-  reply.trim().strip_prefix("ok open 0 ") else panic("open was answered with {reply}")
-}
-
 // Each stream has the longest name and a priority of its own, and needs 1/256 of the largest rate.
-fn try_largest_sender(socket: net.Socket) {
-  token = open(socket)
+fn try_largest_sender(caller: Caller) {
+  token = caller.open()
   minimum = max_rate / max_streams
   var all_running = "ok estimate 1 {max_rate}\n", all_paused = "ok estimate 2 0\n"
   for number in 0..max_streams {
     name = number.zero_pad(64)
     stream = "{name} {255 - number} {minimum} {max_rate} 1000"
-    expect_reply(socket, "register {number} {token} {stream}", "ok register {number}\n")
+    caller.expect_reply("register {number} {token} {stream}", "ok register {number}\n")
     all_running.add("{name} {minimum} running\n")
     all_paused.add("{name} 0 paused\n")
   }
 
-  expect_reply(socket, "estimate 1 {token} {max_rate}", all_running)
-  expect_reply(socket, "estimate 2 {token} 0", all_paused)
-  expect_reply(socket, "close 0 {token}", "ok close 0\n")
+  caller.expect_reply("estimate 1 {token} {max_rate}", all_running)
+  caller.expect_reply("estimate 2 {token} 0", all_paused)
+  caller.expect_reply("close 0 {token}", "ok close 0\n")
 }
 
 // Each stream has the longest name and 8 layers, and the top ones just add up to the largest rate.
-fn try_largest_layered_sender(socket: net.Socket) {
-  token = open(socket)
+fn try_largest_layered_sender(caller: Caller) {
+  token = caller.open()
   step = max_rate / max_streams / 8
   for number in 0..max_streams {
     stream = "{number.zero_pad(64)} 0 {step} {8 * step} {1000 - number} {layers_of(step)} hold=1"
-    expect_reply(socket, "register {number} {token} {stream}", "ok register {number}\n")
+    caller.expect_reply("register {number} {token} {stream}", "ok register {number}\n")
   }
 
   path = [
@@ -73,7 +45,7 @@ fn try_largest_layered_sender(socket: net.Socket) {
   for number, (estimate, outcome) in path {
     answer = "ok estimate {number} {estimate}\n{lines_of(max_streams, outcome)}"
     for _ in 0..2 {
-      expect_reply(socket, "estimate {number} {token} {estimate}", answer)
+      caller.expect_reply("estimate {number} {token} {estimate}", answer)
     }
   }
 
@@ -81,19 +53,19 @@ fn try_largest_layered_sender(socket: net.Socket) {
   sender = Sender { token, stream_count: max_streams }
   caps = [("{8 * step - 1}", "{7 * step} running"), ("none", "{7 * step} running held")]
   for turn, (cap, outcome) in caps {
-    cap_all(socket, sender, first_number: (turn + 1) * max_streams, cap)
+    cap_all(caller, sender, first_number: (turn + 1) * max_streams, cap)
     number = path.size + turn
     answer = "ok estimate {number} {max_rate}\n{lines_of(max_streams, outcome)}"
-    expect_reply(socket, "estimate {number} {token} {max_rate}", answer)
+    caller.expect_reply("estimate {number} {token} {max_rate}", answer)
   }
 
-  expect_reply(socket, "close 0 {token}", "ok close 0\n")
+  caller.expect_reply("close 0 {token}", "ok close 0\n")
 }
 
-fn cap_all(socket: net.Socket, sender: Sender, first_number: Int, cap: Str) {
+fn cap_all(caller: Caller, sender: Sender, first_number: Int, cap: Str) {
   for at in 0..sender.stream_count {
     number = first_number + at
-    expect_reply(socket, "cap {number} {sender.token} {at.zero_pad(64)} {cap}", "ok cap {number}\n")
+    caller.expect_reply("cap {number} {sender.token} {at.zero_pad(64)} {cap}", "ok cap {number}\n")
   }
 }
 
@@ -106,36 +78,47 @@ fn lines_of(stream_count: Size, outcome: Str) -> Text {
   List.filled_by(stream_count, at => "{at.zero_pad(64)} {outcome}\n").join("")
 }
 
-fn try_call(socket: net.Socket, audio_rate: Int) {
-  token = open(socket)
-  expect_reply(socket, "register 1 {token} audio 1 {audio_rate} {audio_rate} 1", "ok register 1\n")
-  expect_reply(socket, "register 2 {token} camera 0 100000 900000 1", "ok register 2\n")
+fn try_call(caller: Caller, audio_rate: Int) {
+  token = caller.open()
+  caller.expect_reply("register 1 {token} audio 1 {audio_rate} {audio_rate} 1", "ok register 1\n")
+  caller.expect_reply("register 2 {token} camera 0 100000 900000 1", "ok register 2\n")
   for number in 0..5 {
     camera_rate = number * 50_000
     camera = if camera_rate < 100_000 { "0 paused" } else { "{camera_rate} running" }
     estimate = audio_rate + camera_rate
-    expect_reply(
-      socket,
+    caller.expect_reply(
       "estimate {number} {token} {estimate}",
       "ok estimate {number} {estimate}\naudio {audio_rate} running\ncamera {camera}\n",
     )
   }
 }
 
+// The largest senders come and go, and then one address opens as many as it may.
+fn try_limits(server: net.Port) {
+  try_largest_sender(Caller(server))
+  try_largest_layered_sender(Caller(server))
+  tasks.each_index(socket_count, at => {
+    caller = Caller(server)
+    for serial in at..max_senders_per_address by socket_count { try_call(caller, 30_000 + serial) }
+  })
+
+  Caller(server).expect_reply("open 0", "error open 0 too_many_senders\n")
+}
+
 // Fills the server with large senders, until it refuses to grow.
-fn try_running_out_of_memory(socket: net.Socket) {
-  early = open(socket)
-  expect_reply(socket, "register 1 {early} audio 0 10 20 1", "ok register 1\n")
-  expect_reply(socket, "estimate 1 {early} 15", "ok estimate 1 15\naudio 15 running\n")
-  while add_large_sender(socket, first_estimate: 1000) is not none {}
-  expect_reply(socket, "estimate 2 {early} 12", "ok estimate 2 12\naudio 12 running\n")
-  expect_reply(socket, "remove 2 {early} audio", "ok remove 2\n")
+fn try_running_out_of_memory(caller: Caller) {
+  early = caller.open()
+  caller.expect_reply("register 1 {early} audio 0 10 20 1", "ok register 1\n")
+  caller.expect_reply("estimate 1 {early} 15", "ok estimate 1 15\naudio 15 running\n")
+  while add_large_sender(caller, first_estimate: 1000) is not none {}
+  caller.expect_reply("estimate 2 {early} 12", "ok estimate 2 12\naudio 12 running\n")
+  caller.expect_reply("remove 2 {early} audio", "ok remove 2\n")
 }
 
 // Fills the server with senders whose streams are all paused, and then their paths recover.
-fn try_resuming_when_full(socket: net.Socket) {
+fn try_resuming_when_full(caller: Caller) {
   var tokens = List<Text>()
-  while add_large_sender(socket, first_estimate: 0) is some(token) { tokens.push(token) }
+  while add_large_sender(caller, first_estimate: 0) is some(token) { tokens.push(token) }
   if tokens.is_empty() { panic("there was no room for any sender") }
 
   for turn, estimate in [max_streams / 2, max_streams, 0] {
@@ -146,76 +129,76 @@ fn try_resuming_when_full(socket: net.Socket) {
     }
 
     for token in tokens {
-      expect_reply(socket, "estimate {turn + 2} {token} {estimate}", answer)
+      caller.expect_reply("estimate {turn + 2} {token} {estimate}", answer)
     }
   }
 }
 
 // Fills the server with senders that have sent no estimate, and then they all send some.
-fn try_first_estimates_when_full(socket: net.Socket) {
-  expect_answers(socket, fill_with_streams(socket))
+fn try_first_estimates_when_full(caller: Caller) {
+  expect_answers(caller, fill_with_streams(caller))
 }
 
 // Fills the server with layered streams, and gives each of them other layers after an estimate.
-fn try_changing_layers_when_full(socket: net.Socket) {
-  senders = fill_with_streams(socket, terms: "1 1 8 1 {layers_of(1)}")
+fn try_changing_layers_when_full(caller: Caller) {
+  senders = fill_with_streams(caller, terms: "1 1 8 1 {layers_of(1)}")
   if senders.is_empty() { panic("there was no room for any sender") }
 
   for Sender { token, stream_count } in senders {
     paused = "ok estimate 0 0\n{lines_of(stream_count, "0 paused")}"
-    expect_reply(socket, "estimate 0 {token} 0", paused)
+    caller.expect_reply("estimate 0 {token} 0", paused)
     for at in 0..stream_count {
       (number, stream) = (max_streams + at, "{at.zero_pad(64)} 1 2 16 1 {layers_of(2)} hold=1")
-      expect_reply(socket, "register {number} {token} {stream}", "ok register {number}\n")
+      caller.expect_reply("register {number} {token} {stream}", "ok register {number}\n")
     }
 
-    expect_reply(socket, "estimate 0 {token} 0", paused)
+    caller.expect_reply("estimate 0 {token} 0", paused)
   }
 
   for turn, outcome in ["0 paused held", "16 running"] {
     for Sender { token, stream_count } in senders {
       answer = "ok estimate {turn + 1} 9000\n{lines_of(stream_count, outcome)}"
-      expect_reply(socket, "estimate {turn + 1} {token} 9000", answer)
+      caller.expect_reply("estimate {turn + 1} {token} 9000", answer)
     }
   }
 }
 
 // Fills the server with layered streams, caps every one, and then lifts the caps.
-fn try_capping_when_full(socket: net.Socket) {
-  senders = fill_with_streams(socket, terms: "1 1 8 1 {layers_of(1)}")
+fn try_capping_when_full(caller: Caller) {
+  senders = fill_with_streams(caller, terms: "1 1 8 1 {layers_of(1)}")
   if senders.is_empty() { panic("there was no room for any sender") }
 
   for turn, (cap, outcome) in [("3", "3 running"), ("none", "8 running")] {
     for sender in senders {
-      cap_all(socket, sender, first_number: (turn + 1) * max_streams, cap)
+      cap_all(caller, sender, first_number: (turn + 1) * max_streams, cap)
     }
 
     for Sender { token, stream_count } in senders {
       answer = "ok estimate {turn} 9000\n{lines_of(stream_count, outcome)}"
-      expect_reply(socket, "estimate {turn} {token} 9000", answer)
+      caller.expect_reply("estimate {turn} {token} 9000", answer)
     }
   }
 }
 
 // Fills the server, and then has it take all the memory that it still may: each sender remembers a
 // removal of the longest name, and the log of the estimates piles up.
-fn try_crowding_when_full(socket: net.Socket) {
-  idle = List.filled_by(max_senders_per_address - 500, _ => open(socket))
-  senders = fill_with_streams(socket)
+fn try_crowding_when_full(caller: Caller) {
+  idle = List.filled_by(max_senders_per_address - 500, _ => caller.open())
+  senders = fill_with_streams(caller)
   for token in idle {
-    expect_reply(socket, "remove 0 {token} {"x".repeat(64)}", "ok remove 0\n")
+    caller.expect_reply("remove 0 {token} {"x".repeat(64)}", "ok remove 0\n")
   }
 
-  expect_answers(socket, senders)
+  expect_answers(caller, senders)
 }
 
-fn expect_answers(socket: net.Socket, senders: [Sender]) {
+fn expect_answers(caller: Caller, senders: [Sender]) {
   if senders.is_empty() { panic("there was no room for any sender") }
 
   for number, (estimate, outcome) in [(0, "0 paused"), (10 * max_streams, "10 running")] {
     for sender in senders {
       answer = "ok estimate {number} {estimate}\n{lines_of(sender.stream_count, outcome)}"
-      expect_reply(socket, "estimate {number} {sender.token} {estimate}", answer)
+      caller.expect_reply("estimate {number} {sender.token} {estimate}", answer)
     }
   }
 }
@@ -223,12 +206,12 @@ fn expect_answers(socket: net.Socket, senders: [Sender]) {
 data Sender { token: Text, stream_count: Size }
 
 // Opens senders and gives each all the streams that it may have, until the first `out_of_memory`.
-fn fill_with_streams(socket: net.Socket, terms: Str = "1 1 10 1") -> List<Sender> {
+fn fill_with_streams(caller: Caller, terms: Str = "1 1 10 1") -> List<Sender> {
   var senders = List<Sender>()
-  while ask_to_grow(socket, "open 0") is some(opened) {
+  while caller.ask_to_grow("open 0") is some(opened) {
     token = opened.trim().trim_prefix("ok open 0 ")
     for at in 0..max_streams {
-      if ask_to_grow(socket, "register {at} {token} {at.zero_pad(64)} {terms}") is none {
+      if caller.ask_to_grow("register {at} {token} {at.zero_pad(64)} {terms}") is none {
         return senders + [Sender { token, stream_count: at }]
       }
     }
@@ -240,82 +223,43 @@ fn fill_with_streams(socket: net.Socket, terms: Str = "1 1 10 1") -> List<Sender
 }
 
 // Returns its token, or none if the server was out of memory. Each stream needs 1 bit per second.
-fn add_large_sender(socket: net.Socket, first_estimate: Int) -> Text? {
-  opened = try ask_to_grow(socket, "open 0")
+fn add_large_sender(caller: Caller, first_estimate: Int) -> Text? {
+  opened = try caller.ask_to_grow("open 0")
   token = opened.trim().trim_prefix("ok open 0 ")
   for number in 0..max_streams {
-    _ = try ask_to_grow(socket, "register {number} {token} {number.zero_pad(64)} 0 1 1 1")
+    _ = try caller.ask_to_grow("register {number} {token} {number.zero_pad(64)} 0 1 1 1")
   }
 
-  reply = ask(socket, "estimate 1 {token} {first_estimate}")
+  reply = caller.ask("estimate 1 {token} {first_estimate}")
   if not reply.starts_with("ok ") { panic("a first estimate was answered with {reply}") }
   token
 }
 
-fn ask_to_grow(socket: net.Socket, request: Str) -> Text? {
-  reply = ask(socket, request)
-  if reply.ends_with(" out_of_memory\n") { return none }
-  if not reply.starts_with("ok ") { panic("{request} was answered with {reply}") }
-  reply
-}
-
 // These estimates are logged in about 10 MB, which is far more than can wait to be written.
-fn try_flooding_the_log(socket: net.Socket) {
-  token = open(socket)
+fn try_flooding_the_log(caller: Caller) {
+  token = caller.open()
   var all_paused = ""
   for number in 0..max_streams {
     name = number.zero_pad(64)
-    expect_reply(socket, "register {number} {token} {name} 0 1 1 1", "ok register {number}\n")
+    caller.expect_reply("register {number} {token} {name} 0 1 1 1", "ok register {number}\n")
     all_paused.add("{name} 0 paused\n")
   }
 
   for number in 0..200 {
-    expect_reply(socket, "estimate {number} {token} 0", "ok estimate {number} 0\n{all_paused}")
+    caller.expect_reply("estimate {number} {token} 0", "ok estimate {number} 0\n{all_paused}")
   }
 }
 
-fn with_server(port: net.Port, memory: Str, log: exec.Stdio = :default, work: fn()) {
-  program = Env.get("PROGRAM") else panic("PROGRAM isn't set")
-  command = exec.any_program("env", [
-    "STET_MEMORY={memory}",
-    copy Str(program),
-    "--listen",
-    "127.0.0.1:{port}",
-  ])
-  :started(server) = exec.start(command, exec.Start { output: :pipe, error: log })
-    else panic("the server didn't start")
-  if Exec.stream(server, :output)?.next() is none { panic("the server didn't start") }
-  work()
-  if exec.stop(server, :term, 10s) is not :exited(0) { panic("the server didn't stop cleanly") }
-}
-
+// Each case has a server of its own, so they run side by side.
 fn main() {
-  port = settings.port("PORT") else panic("PORT isn't set")
-  with_server(port, memory: "1G", () => {
-    try_largest_sender(connect(port))
-    try_largest_layered_sender(connect(port))
-    tasks.each_index(socket_count, at => {
-      socket = connect(port)
-      for serial in at..max_senders_per_address by socket_count {
-        try_call(socket, 30_000 + serial)
-      }
-    })
-
-    expect_reply(connect(port), "open 0", "error open 0 too_many_senders\n")
-  })
-
-  // Each of these has a server of its own, so they run side by side.
-  tasks.each_index(7, at => {
-    own_port = net.Port.of(port.number() + at) else panic("the next few ports are free too")
-    socket = connect(own_port)
-    match at {
-      0 => with_server(own_port, memory: "64M", () => try_running_out_of_memory(socket))
-      1 => with_server(own_port, memory: "64M", () => try_resuming_when_full(socket))
-      2 => with_server(own_port, memory: "64M", () => try_first_estimates_when_full(socket))
-      3 => with_server(own_port, memory: "16M", log: :pipe, () => try_crowding_when_full(socket))
-      4 => with_server(own_port, memory: "32M", () => try_changing_layers_when_full(socket))
-      5 => with_server(own_port, memory: "16M", () => try_capping_when_full(socket))
-      else => with_server(own_port, memory: "1G", log: :pipe, () => try_flooding_the_log(socket))
-    }
-  })
+  _ = tasks.all(
+    () => with_server("1G", try_limits),
+    () => with_server("64M", server => try_running_out_of_memory(Caller(server))),
+    () => with_server("64M", server => try_resuming_when_full(Caller(server))),
+    () => with_server("64M", server => try_first_estimates_when_full(Caller(server))),
+    () => with_server("16M", log: :pipe, server => try_crowding_when_full(Caller(server))),
+    () => with_server("32M", server => try_changing_layers_when_full(Caller(server))),
+    () => with_server("16M", server => try_capping_when_full(Caller(server))),
+    () => with_server("1G", log: :pipe, server => try_flooding_the_log(Caller(server))),
+  )
 }
