@@ -3,7 +3,7 @@
 //     stet build && PROGRAM=tmp/main stet run slow/crowds.stet
 import net
 import tasks
-import ../test/callers { Caller }
+import ../test/callers { Caller, lines_of, long_named_streams }
 import ../test/drawing
 import ../test/rooms
 import ../test/servers { max_senders, max_streams, with_server }
@@ -21,35 +21,24 @@ fn try_silent_crowd() {
   rooms.expect_room("a silent crowd", room, with_server("16M", rooms.room))
 }
 
-// Returns its token, or none if the server was out of memory.
-fn add_sender(caller: Caller, stream_count: Size) -> Text? {
-  token = try caller.try_open()
-  for at in 0..stream_count {
-    _ = try caller.ask_to_grow(
-      "register {at} {token} {at.zero_pad(64)} 1 1 8 1 layers=1,2,3,4,5,6,7,8"
-    )
-  }
-
-  token
-}
-
 // Takes all the memory that it can. A few of one crowd keep its pages in use, a second one fills
 // the maps of senders, the socket then hears from many new ports, and nobody reads the log.
 fn try_estimates_after_crowds(server: net.Port) {
   callers = List.filled_by(5, address => Caller(server, address))
-  token = add_sender(callers[0], max_streams) else panic("there was no room for any sender")
+  streams = long_named_streams("1 1 8 1 layers=1,2,3,4,5,6,7,8")
+  token = callers[0].open(streams)
   var first_crowd = List<Text>()
-  while add_sender(callers[0], stream_count: 10) is some(other) { first_crowd.push(other) }
+  while callers[0].try_open(streams[..10]) is some(other) { first_crowd.push(other) }
   for at, other in first_crowd {
     if at % 20 != 0 { callers[0].expect_reply("close 1 {other}", "ok close 1\n") }
   }
 
   _ = tasks.sleep(rooms.grace)
   for at in 0..max_senders - 500 { _ = callers[1 + at % 4].try_open() }
-  while add_sender(callers[0], max_streams) is not none {}
+  while callers[0].try_open(streams) is not none {}
   for address in 5..40_000 { _ = Caller(server, address).ask("close 1 {token}") }
 
-  paused = List.filled_by(max_streams, at => "{at.zero_pad(64)} 0 paused\n").join("")
+  paused = lines_of(max_streams, "0 paused")
   for number in 0..200 {
     callers[0].expect_reply("estimate {number} {token} 0", "ok estimate {number} 0\n{paused}")
   }

@@ -4,7 +4,7 @@
 import net
 import random
 import tasks
-import ./callers { Caller }
+import ./callers { Caller, Sender }
 import ./rooms
 import ./servers { max_senders, max_streams, with_server }
 
@@ -43,17 +43,12 @@ fn Crowd.draw_streams(self, edit rng: random.Rng) -> List<Text> {
   })
 }
 
-// Opens a sender, registers as many of its streams as there's room for, and has them all paused.
+// Adds a sender, and has all of its streams paused.
 fn join(server: net.Port, address: Int, streams: [Text]) -> Member? {
   caller = Caller(server, address)
-  var member = Member { address, token: try caller.try_open(), streams: [] }
-  for at, stream in streams {
-    if caller.ask_to_grow("register {at} {member.token} {stream}") is none { break }
-    member.streams.push(stream)
-  }
-
-  _ = caller.ask("estimate 1 {member.token} 0")
-  member
+  Sender { token, stream_count } = try caller.add_sender(streams)
+  _ = caller.ask("estimate 1 {token} 0")
+  Member { address, token, streams: streams[..stream_count] }
 }
 
 // The replies to a copy of each member's last estimate and to a new one, and then the server's

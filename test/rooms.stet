@@ -1,8 +1,8 @@
 // Measures a server's room, which is how many more streams it will take, after a crowd has left it.
 import net
 import tasks
-import ./callers { Caller }
-import ./servers { loopback, max_senders, max_streams, with_server }
+import ./callers { Caller, long_named_streams }
+import ./servers { loopback, max_senders, with_server }
 
 // The owner allows this long for a closed sender's room to come back.
 pub const grace = 15s
@@ -24,17 +24,8 @@ pub fn close_crowd(server: net.Port, crowd: [(Int, Text)]) {
 
 // How many of the largest streams the server accepts before its first refusal.
 pub fn room(server: net.Port) -> Int {
-  caller = Caller(server, 0)
-  var count = 0
-  while caller.try_open() is some(token) {
-    for at in 0..max_streams {
-      stream = "{at.zero_pad(64)} 1 1 10 1 layers=1,2,3,4,5,6,7,10"
-      if caller.ask_to_grow("register {at} {token} {stream}") is none { return count }
-      count += 1
-    }
-  }
-
-  count
+  streams = long_named_streams("1 1 10 1 layers=1,2,3,4,5,6,7,10")
+  Caller(server).fill(streams).sum(sender => sender.stream_count)
 }
 
 pub fn expect_room(what: Str, room: Int, fresh_room: Int) {

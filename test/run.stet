@@ -2,7 +2,7 @@
 // address may have, with too little memory, and with a log that nobody reads.
 import net
 import tasks
-import ./callers { Caller }
+import ./callers { Caller, Sender, lines_of, long_named_streams }
 import ./servers { max_senders_per_address, max_streams, with_server }
 
 const max_rate = 1_000_000_000_000
@@ -74,10 +74,6 @@ fn layers_of(step: Int) -> Text {
   "layers={List.filled_by(8, at => "{(at + 1) * step}").join(",")}"
 }
 
-fn lines_of(stream_count: Size, outcome: Str) -> Text {
-  List.filled_by(stream_count, at => "{at.zero_pad(64)} {outcome}\n").join("")
-}
-
 fn try_call(caller: Caller, audio_rate: Int) {
   token = caller.open()
   caller.expect_reply("register 1 {token} audio 1 {audio_rate} {audio_rate} 1", "ok register 1\n")
@@ -110,17 +106,14 @@ fn try_running_out_of_memory(caller: Caller) {
   early = caller.open()
   caller.expect_reply("register 1 {early} audio 0 10 20 1", "ok register 1\n")
   caller.expect_reply("estimate 1 {early} 15", "ok estimate 1 15\naudio 15 running\n")
-  while add_large_sender(caller, first_estimate: 1000) is not none {}
+  _ = fill_while_estimating(caller, estimate: 1000)
   caller.expect_reply("estimate 2 {early} 12", "ok estimate 2 12\naudio 12 running\n")
   caller.expect_reply("remove 2 {early} audio", "ok remove 2\n")
 }
 
 // Fills the server with senders whose streams are all paused, and then their paths recover.
 fn try_resuming_when_full(caller: Caller) {
-  var tokens = List<Text>()
-  while add_large_sender(caller, first_estimate: 0) is some(token) { tokens.push(token) }
-  if tokens.is_empty() { panic("there was no room for any sender") }
-
+  tokens = fill_while_estimating(caller, estimate: 0)
   for turn, estimate in [max_streams / 2, max_streams, 0] {
     var answer = "ok estimate {turn + 2} {estimate}\n"
     for number in 0..max_streams {
@@ -136,14 +129,12 @@ fn try_resuming_when_full(caller: Caller) {
 
 // Fills the server with senders that have sent no estimate, and then they all send some.
 fn try_first_estimates_when_full(caller: Caller) {
-  expect_answers(caller, fill_with_streams(caller))
+  expect_answers(caller, caller.fill(long_named_streams("1 1 10 1")))
 }
 
 // Fills the server with layered streams, and gives each of them other layers after an estimate.
 fn try_changing_layers_when_full(caller: Caller) {
-  senders = fill_with_streams(caller, terms: "1 1 8 1 {layers_of(1)}")
-  if senders.is_empty() { panic("there was no room for any sender") }
-
+  senders = caller.fill(long_named_streams("1 1 8 1 {layers_of(1)}"))
   for Sender { token, stream_count } in senders {
     paused = "ok estimate 0 0\n{lines_of(stream_count, "0 paused")}"
     caller.expect_reply("estimate 0 {token} 0", paused)
@@ -165,9 +156,7 @@ fn try_changing_layers_when_full(caller: Caller) {
 
 // Fills the server with layered streams, caps every one, and then lifts the caps.
 fn try_capping_when_full(caller: Caller) {
-  senders = fill_with_streams(caller, terms: "1 1 8 1 {layers_of(1)}")
-  if senders.is_empty() { panic("there was no room for any sender") }
-
+  senders = caller.fill(long_named_streams("1 1 8 1 {layers_of(1)}"))
   for turn, (cap, outcome) in [("3", "3 running"), ("none", "8 running")] {
     for sender in senders {
       cap_all(caller, sender, first_number: (turn + 1) * max_streams, cap)
@@ -184,7 +173,7 @@ fn try_capping_when_full(caller: Caller) {
 // removal of the longest name, and the log of the estimates piles up.
 fn try_crowding_when_full(caller: Caller) {
   idle = List.filled_by(max_senders_per_address - 500, _ => caller.open())
-  senders = fill_with_streams(caller)
+  senders = caller.fill(long_named_streams("1 1 10 1"))
   for token in idle {
     caller.expect_reply("remove 0 {token} {"x".repeat(64)}", "ok remove 0\n")
   }
@@ -193,8 +182,6 @@ fn try_crowding_when_full(caller: Caller) {
 }
 
 fn expect_answers(caller: Caller, senders: [Sender]) {
-  if senders.is_empty() { panic("there was no room for any sender") }
-
   for number, (estimate, outcome) in [(0, "0 paused"), (10 * max_streams, "10 running")] {
     for sender in senders {
       answer = "ok estimate {number} {estimate}\n{lines_of(sender.stream_count, outcome)}"
@@ -203,48 +190,24 @@ fn expect_answers(caller: Caller, senders: [Sender]) {
   }
 }
 
-data Sender { token: Text, stream_count: Size }
-
-// Opens senders and gives each all the streams that it may have, until the first `out_of_memory`.
-fn fill_with_streams(caller: Caller, terms: Str = "1 1 10 1") -> List<Sender> {
-  var senders = List<Sender>()
-  while caller.ask_to_grow("open 0") is some(opened) {
-    token = opened.trim().trim_prefix("ok open 0 ")
-    for at in 0..max_streams {
-      if caller.ask_to_grow("register {at} {token} {at.zero_pad(64)} {terms}") is none {
-        return senders + [Sender { token, stream_count: at }]
-      }
-    }
-
-    senders.push(Sender { token, stream_count: max_streams })
+// Fills the server with senders that each send an estimate as they come, and returns their tokens.
+// Each stream needs 1 bit per second.
+fn fill_while_estimating(caller: Caller, estimate: Int) -> List<Text> {
+  var tokens = List<Text>()
+  while caller.try_open(long_named_streams("0 1 1 1")) is some(token) {
+    reply = caller.ask("estimate 1 {token} {estimate}")
+    if not reply.starts_with("ok ") { panic("a first estimate was answered with {reply}") }
+    tokens.push(token)
   }
 
-  senders
-}
-
-// Returns its token, or none if the server was out of memory. Each stream needs 1 bit per second.
-fn add_large_sender(caller: Caller, first_estimate: Int) -> Text? {
-  opened = try caller.ask_to_grow("open 0")
-  token = opened.trim().trim_prefix("ok open 0 ")
-  for number in 0..max_streams {
-    _ = try caller.ask_to_grow("register {number} {token} {number.zero_pad(64)} 0 1 1 1")
-  }
-
-  reply = caller.ask("estimate 1 {token} {first_estimate}")
-  if not reply.starts_with("ok ") { panic("a first estimate was answered with {reply}") }
-  token
+  if tokens.is_empty() { panic("there was no room for any sender") }
+  tokens
 }
 
 // These estimates are logged in about 10 MB, which is far more than can wait to be written.
 fn try_flooding_the_log(caller: Caller) {
-  token = caller.open()
-  var all_paused = ""
-  for number in 0..max_streams {
-    name = number.zero_pad(64)
-    caller.expect_reply("register {number} {token} {name} 0 1 1 1", "ok register {number}\n")
-    all_paused.add("{name} 0 paused\n")
-  }
-
+  token = caller.open(long_named_streams("0 1 1 1"))
+  all_paused = lines_of(max_streams, "0 paused")
   for number in 0..200 {
     caller.expect_reply("estimate {number} {token} 0", "ok estimate {number} 0\n{all_paused}")
   }
