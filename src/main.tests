@@ -20,32 +20,53 @@ fn send(request: [u8], socket: Str = "app") -> Text {
   write_bytes(socket, request, 1s).bytes().utf8_lossy()
 }
 
-// Opens a sender, and returns its token.
-fn open() -> Text {
+const audio = "audio 2 32000 64000 1"
+const screen = "screen 1 300000 4000000 3"
+const camera = "camera 1 150000 2500000 1"
+const file = "file 0 0 10000000 1"
+const plain_camera = "camera 1 150000 1500000 1"
+const layered_terms = "1 150000 1500000 1 layers=150000,500000,1500000"
+const layered_camera = "camera {layered_terms}"
+
+// An app that numbers its requests, and expects each to be accepted. A test that's about the
+// numbers or a refusal uses its token, and writes out the requests.
+data App { token: Text, last_number: Int = 0 }
+
+// Opens a sender, and registers the streams with the numbers from 1 up.
+fn App.new(streams: [Text]) -> App {
   reply = send("open 1\n")
-  reply.strip_prefix("ok open 1 ")?.strip_suffix("\n") else panic("open was refused: {reply}")
+  token =
+    reply.strip_prefix("ok open 1 ")?.strip_suffix("\n") else panic("open was refused: {reply}")
+  var app = App { token }
+  for stream in streams { app.change("register", stream) }
+  app
 }
 
-// Opens a sender with three streams, whose registrations have the numbers 1 to 3.
-fn open_call() -> Text {
-  token = open()
-  expect send("register 1 {token} audio 2 32000 64000 1") == "ok register 1\n"
-  expect send("register 2 {token} camera 1 150000 2500000 1") == "ok register 2\n"
-  expect send("register 3 {token} screen 1 300000 4000000 3") == "ok register 3\n"
-  token
+fn App.change(edit self, verb: Str, words: Str) {
+  @last_number += 1
+  expect send("{verb} {@last_number} {@token} {words}") == "ok {verb} {@last_number}\n"
+}
+
+// Returns the streams' lines in the answer, with commas between them.
+fn App.estimate(edit self, rate: Int) -> Text {
+  @last_number += 1
+  reply = send("estimate {@last_number} {@token} {rate}")
+  lines = reply.lines()
+  expect lines[0] == "ok estimate {@last_number} {rate}"
+  lines[1..].join(", ")
 }
 
 test "each sender gets a token of its own" {
   with_server(() => {
-    token = open()
+    token = App([]).token
     expect token.size == 32
-    expect open() != token
+    expect App([]).token != token
   })
 }
 
 test "a call's streams are divided as its estimates and registrations change" {
   with_server(() => {
-    token = open_call()
+    token = App([audio, camera, screen]).token
     expect send("estimate 1 {token} 2064000").lines() == [
       "ok estimate 1 2064000",
       "audio 64000 running",
@@ -64,7 +85,7 @@ test "a call's streams are divided as its estimates and registrations change" {
 
 test "a late copy of a registration doesn't bring a removed stream back" {
   with_server(() => {
-    token = open()
+    token = App([]).token
     registration = "register 1 {token} audio 0 10 20 1"
     for _ in 0..2 { expect send(registration) == "ok register 1\n" }
     for _ in 0..2 { expect send("remove 2 {token} audio") == "ok remove 2\n" }
@@ -76,7 +97,7 @@ test "a late copy of a registration doesn't bring a removed stream back" {
 
 test "a repeated estimate gets the same answer, and a late one gets none" {
   with_server(() => {
-    token = open_call()
+    token = App([audio, camera, screen]).token
     answer = send("estimate 5 {token} 400000")
     expect send("remove 4 {token} camera") == "ok remove 4\n"
     expect send("estimate 5 {token} 400000") == answer
@@ -88,7 +109,7 @@ test "a repeated estimate gets the same answer, and a late one gets none" {
 
 test "a repeated estimate lists its streams as they were, even one that has left and come back" {
   with_server(() => {
-    token = open_call()
+    token = App([audio, camera, screen]).token
     answer = send("estimate 1 {token} 2064000")
     expect send("remove 4 {token} camera") == "ok remove 4\n"
     expect send("register 5 {token} camera 1 0 7 1") == "ok register 5\n"
@@ -102,7 +123,7 @@ test "a repeated estimate lists its streams as they were, even one that has left
 
 test "a repeated estimate lists its streams in their first order, whatever their priorities become" {
   with_server(() => {
-    token = open()
+    token = App([]).token
     for number, stream in ["low 0 10 20 1", "large 1 900 900 1", "small 1 10 20 1", "top 2 5 5 1"] {
       expect send("register {number} {token} {stream}") == "ok register {number}\n"
     }
@@ -116,7 +137,7 @@ test "a repeated estimate lists its streams in their first order, whatever their
 
 test "each division and each paused stream is logged once, without the whole token" {
   with_server(() => {
-    token = open_call()
+    token = App([audio, camera, screen]).token
     since = checkpoint()
     for _ in 0..2 { _ = send("estimate 7 {token} 100000") }
     sender = "sender=\"127.0.0.1/{token.first_bytes(8)}\""
@@ -132,7 +153,7 @@ test "each division and each paused stream is logged once, without the whole tok
 
 test "a division that pauses nothing is logged too, and a refused estimate isn't" {
   with_server(() => {
-    token = open_call()
+    token = App([audio, camera, screen]).token
     since = checkpoint()
     _ = send("estimate 7 {token} 2064000")
     expect send("estimate 6 {token} 100000") == "error estimate 6 stale\n"
@@ -145,7 +166,7 @@ test "a division that pauses nothing is logged too, and a refused estimate isn't
 
 test "the log has every rate of the largest sender" {
   with_server(() => {
-    token = open()
+    token = App([]).token
     rate = 1_000_000_000_000 / 256
     names = List.filled_by(256, number => number.zero_pad(64))
     for number, name in names {
@@ -160,7 +181,7 @@ test "the log has every rate of the largest sender" {
 
 test "senders don't see each other's streams, even on one socket" {
   with_server(() => {
-    (token, other) = (open_call(), open())
+    (token, other) = (App([audio, camera, screen]).token, App([]).token)
     expect send("remove 1 {other} audio") == "ok remove 1\n"
     expect send("estimate 1 {other} 50000") == "ok estimate 1 50000\n"
     expect send("estimate 1 {token} 50000").contains("audio 50000 running")
@@ -180,7 +201,7 @@ fn send_from(machine: TestHost, request: Str) -> Text {
 
 test "a token only works from the address that it was sent to" {
   with_server(() => {
-    token = open_call()
+    token = App([audio, camera, screen]).token
     thief = host("thief")
     expect send_from(thief, "estimate 1 {token} 50000") == "error estimate 1 unknown_sender\n"
     expect send_from(thief, "remove 4 {token} audio") == "error remove 4 unknown_sender\n"
@@ -198,7 +219,7 @@ test "a token only works from the address that it was sent to" {
 // What an outsider is told while another sender has these streams. It asks for the same names and
 // numbers, and tries that sender's token too, which is only good at another address.
 fn overheard(outsider: TestHost, secret_streams: [Text]) -> List<Text> {
-  owner = open()
+  owner = App([]).token
   for number, stream in secret_streams {
     expect send("register {number} {owner} {stream}") == "ok register {number}\n"
     expect send("estimate {number} {owner} 100").starts_with("ok")
@@ -227,7 +248,7 @@ test "no reply depends on another sender's streams" {
 
 test "a congestion controller may use a socket of its own" {
   with_server(() => {
-    token = open_call()
+    token = App([audio, camera, screen]).token
     udp_connect_to("controller", 8090)
     expect send("estimate 1 {token} 50000", "controller").contains("audio 50000 running")
   })
@@ -235,7 +256,7 @@ test "a congestion controller may use a socket of its own" {
 
 test "a closed sender is gone, and closing it again does no harm" {
   with_server(() => {
-    token = open_call()
+    token = App([audio, camera, screen]).token
     for _ in 0..2 { expect send("close 1 {token}") == "ok close 1\n" }
     expect send("estimate 1 {token} 9") == "error estimate 1 unknown_sender\n"
     expect send("register 4 {token} a 0 0 0 1") == "error register 4 unknown_sender\n"
@@ -244,7 +265,7 @@ test "a closed sender is gone, and closing it again does no harm" {
 
 test "a sender is closed after five minutes of silence, and one that keeps talking isn't" {
   with_server(() => {
-    (silent, talking) = (open_call(), open_call())
+    (silent, talking) = (App([audio, camera, screen]).token, App([audio, camera, screen]).token)
     wait(290s)
     expect send("estimate 1 {talking} 50000").contains("audio 50000 running")
     wait(21s)
@@ -255,7 +276,7 @@ test "a sender is closed after five minutes of silence, and one that keeps talki
 
 test "late requests don't keep a sender open" {
   with_server(() => {
-    token = open_call()
+    token = App([audio, camera, screen]).token
     wait(290s)
     expect send("remove 1 {token} audio") == "error remove 1 stale\n"
     wait(21s)
@@ -265,7 +286,7 @@ test "late requests don't keep a sender open" {
 
 test "a full sender can still change and remove streams" {
   with_server(() => {
-    token = open()
+    token = App([]).token
     for n in 0..256 {
       expect send("register {n} {token} s{n} 0 1 1 1").starts_with("ok")
     }
@@ -278,14 +299,6 @@ test "a full sender can still change and remove streams" {
   })
 }
 
-// Opens a sender with two streams, whose registrations have the numbers 1 and 2.
-fn open_video_call() -> Text {
-  token = open()
-  expect send("register 1 {token} audio 2 32000 64000 1") == "ok register 1\n"
-  expect send("register 2 {token} camera 1 150000 2500000 1") == "ok register 2\n"
-  token
-}
-
 fn run_short_of_memory() {
   runtime.simulate_memory_shortage(true)
   expect send("open 1") == "error open 1 out_of_memory\n"
@@ -293,10 +306,10 @@ fn run_short_of_memory() {
 
 test "a call that added a stream before memory ran short is told when its path falls" {
   with_server(() => {
-    token = open_video_call()
+    token = App([audio, camera]).token
     first_answer = "ok estimate 1 2000000\naudio 64000 running\ncamera 1936000 running\n"
     expect send("estimate 1 {token} 2000000") == first_answer
-    expect send("register 3 {token} screen 1 300000 4000000 3") == "ok register 3\n"
+    expect send("register 3 {token} {screen}") == "ok register 3\n"
     run_short_of_memory()
     expect send("estimate 1 {token} 2000000") == first_answer
     expect send("estimate 2 {token} 200000")
@@ -306,7 +319,7 @@ test "a call that added a stream before memory ran short is told when its path f
 
 test "a first estimate is answered when memory is short" {
   with_server(() => {
-    token = open_video_call()
+    token = App([audio, camera]).token
     run_short_of_memory()
     expect send("estimate 1 {token} 200000")
       == "ok estimate 1 200000\naudio 50000 running\ncamera 150000 running\n"
@@ -315,10 +328,10 @@ test "a first estimate is answered when memory is short" {
 
 test "a call that swapped one stream for another is answered when memory is short" {
   with_server(() => {
-    token = open_video_call()
+    token = App([audio, camera]).token
     expect send("estimate 1 {token} 2000000").starts_with("ok")
     expect send("remove 3 {token} camera") == "ok remove 3\n"
-    expect send("register 4 {token} screen 1 300000 4000000 3") == "ok register 4\n"
+    expect send("register 4 {token} {screen}") == "ok register 4\n"
     run_short_of_memory()
     expect send("estimate 2 {token} 400000")
       == "ok estimate 2 400000\naudio 64000 running\nscreen 336000 running\n"
@@ -327,10 +340,9 @@ test "a call that swapped one stream for another is answered when memory is shor
 
 test "a new stream is refused when memory is short, and the others are still answered for" {
   with_server(() => {
-    token = open_video_call()
+    token = App([audio, camera]).token
     run_short_of_memory()
-    expect send("register 3 {token} screen 1 300000 4000000 3")
-      == "error register 3 out_of_memory\n"
+    expect send("register 3 {token} {screen}") == "error register 3 out_of_memory\n"
     expect send("estimate 1 {token} 2064000")
       == "ok estimate 1 2064000\naudio 64000 running\ncamera 2000000 running\n"
   })
@@ -338,7 +350,7 @@ test "a new stream is refused when memory is short, and the others are still ans
 
 test "streams that are changed or removed when memory is short are divided as they now are" {
   with_server(() => {
-    token = open_video_call()
+    token = App([audio, camera]).token
     run_short_of_memory()
     expect send("register 3 {token} camera 1 150000 500000 1") == "ok register 3\n"
     expect send("estimate 1 {token} 2064000")
@@ -346,37 +358,6 @@ test "streams that are changed or removed when memory is short are divided as th
     expect send("remove 4 {token} audio") == "ok remove 4\n"
     expect send("estimate 2 {token} 200000") == "ok estimate 2 200000\ncamera 200000 running\n"
   })
-}
-
-const audio = "audio 2 32000 64000 1"
-const screen = "screen 1 300000 4000000 3"
-const camera = "camera 1 150000 2500000 1"
-const file = "file 0 0 10000000 1"
-const plain_camera = "camera 1 150000 1500000 1"
-const layered_terms = "1 150000 1500000 1 layers=150000,500000,1500000"
-const layered_camera = "camera {layered_terms}"
-
-// An app that numbers its requests, and expects each to be accepted.
-data App { token: Text, last_number: Int = 0 }
-
-fn App.new(streams: [Text]) -> App {
-  var app = App { token: open() }
-  for stream in streams { app.change("register", stream) }
-  app
-}
-
-fn App.change(edit self, verb: Str, words: Str) {
-  @last_number += 1
-  expect send("{verb} {@last_number} {@token} {words}") == "ok {verb} {@last_number}\n"
-}
-
-// Returns the streams' lines in the answer, with commas between them.
-fn App.estimate(edit self, rate: Int) -> Text {
-  @last_number += 1
-  reply = send("estimate {@last_number} {@token} {rate}")
-  lines = reply.lines()
-  expect lines[0] == "ok estimate {@last_number} {rate}"
-  lines[1..].join(", ")
 }
 
 test "a layered camera leaves the rest to a screen, until its next layer's turn comes" {
@@ -397,7 +378,7 @@ test "four cameras get the layers that fit, and a lower priority gets what they 
     for name in ["a", "b", "c", "d"] { app.change("register", "{name} {layered_terms}") }
     cameras = "a 500000 running, b 500000 running, c 500000 running, d 150000 running"
     expect app.estimate(1900000) == "audio 64000 running, {cameras}"
-    app.change("register", "file 0 0 10000000 1")
+    app.change("register", file)
     expect app.estimate(1900000) == "audio 64000 running, {cameras}, file 186000 running"
   })
 }
@@ -738,7 +719,7 @@ test "a registration with a wrong ending is refused, and changes nothing" {
 
 test "a request with the wrong words is refused, and changes nothing" {
   with_server(() => {
-    token = open()
+    token = App([]).token
     bad_streams: List<Text> = [
       "a 0 0 9",
       "a 0 0 9 1 1",
@@ -781,7 +762,7 @@ test "a datagram that isn't a request gets no reply" {
 
 test "a stop signal ends the server at once" {
   with_server(() => {
-    _ = open()
+    _ = App([]).token
     since = checkpoint()
     send_sigterm()
     expect since.exit_codes() == [0] and checkpoint().at - since.at < 1000
@@ -857,7 +838,7 @@ test "changes and estimates that race are answered as if they came one at a time
     [:estimate(2), :estimate(4), :estimate(6)],
   ]
   with_server(() => {
-    token = open()
+    token = App([]).token
     for caller in 0..callers.size { udp_connect_to("caller-{caller}", 8090) }
     histories = simulate(only: [], () => tasks.map_index(callers.size, caller => {
       callers[caller].map(
