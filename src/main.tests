@@ -613,41 +613,34 @@ test "a cap is refused for a wrong name, word or address, but not for lack of me
   })
 }
 
-test "a cap and a minimum may meet, but neither may pass the other" {
+test "a cap may meet a minimum, but one below it is refused and doesn't use up its number" {
   with_server(() => {
-    var app = App([each(camera, layered_camera), file])
+    (stream, uncapped) = each((camera, 2000000), (layered_camera, 1500000))
+    token = App([stream, file]).token
     for rate in [0, 149999] {
-      expect send("cap 3 {app.token} camera {rate}") == "error cap 3 cap_below_min\n"
+      expect send("cap 3 {token} camera {rate}") == "error cap 3 cap_below_min\n"
     }
 
-    app.change("cap", "camera 150000")
-    expect send("register 4 {app.token} camera 1 150001 900000 1")
-      == "error register 4 cap_below_min\n"
-    expect app.estimate(2000000) == "camera 150000 running, file 1850000 running"
-    app.change("cap", "camera none")
-    app.change("register", "camera 1 150001 900000 1")
-    app.change("cap", "file 0")
-    expect app.estimate(2000000) == "camera 900000 running, file 0 running"
-  })
-}
-
-test "a cap below a minimum is refused for that reason, and doesn't use up its number" {
-  with_server(() => {
-    token = App([camera]).token
-    expect send("cap 2 {token} camera 149999") == "error cap 2 cap_below_min\n"
-    expect send("estimate 1 {token} 2000000") == "ok estimate 1 2000000\ncamera 2000000 running\n"
-    expect send("cap 2 {token} camera 150000") == "ok cap 2\n"
-    expect send("estimate 2 {token} 2000000") == "ok estimate 2 2000000\ncamera 150000 running\n"
+    expect send("estimate 1 {token} 2000000")
+      == "ok estimate 1 2000000\ncamera {uncapped} running\nfile {2000000 - uncapped} running\n"
+    expect send("cap 3 {token} camera 150000") == "ok cap 3\n"
+    expect send("estimate 2 {token} 2000000")
+      == "ok estimate 2 2000000\ncamera 150000 running\nfile 1850000 running\n"
+    expect send("cap 4 {token} file 0") == "ok cap 4\n"
+    expect send("estimate 3 {token} 2000000")
+      == "ok estimate 3 2000000\ncamera 150000 running\nfile 0 running\n"
   })
 }
 
 test "a registration is told that a cap is in its way, and is accepted once that's lifted" {
   with_server(() => {
-    token = App([camera]).token
-    expect send("cap 2 {token} camera 200000") == "ok cap 2\n"
-    speaker = "register 4 {token} camera 5 300000 4000000 1"
+    (stream, cap, minimum) =
+      each((camera, 150000, 150001), (layered_camera, 150000, 150001), (camera, 200000, 300000))
+    token = App([stream]).token
+    expect send("cap 2 {token} camera {cap}") == "ok cap 2\n"
+    speaker = "register 4 {token} camera 5 {minimum} 4000000 1"
     expect send(speaker) == "error register 4 cap_below_min\n"
-    expect send("estimate 1 {token} 9000000") == "ok estimate 1 9000000\ncamera 200000 running\n"
+    expect send("estimate 1 {token} 9000000") == "ok estimate 1 9000000\ncamera {cap} running\n"
     expect send("cap 3 {token} camera none") == "ok cap 3\n"
     expect send(speaker) == "ok register 4\n"
     expect send("estimate 2 {token} 9000000") == "ok estimate 2 9000000\ncamera 4000000 running\n"
