@@ -1,60 +1,11 @@
 // These tests run the real main on a simulated network and clock.
-import concurrency_check { Call, Timing }
-import runtime
-import tasks
-import server/scenarios {
-  TestHost, checkpoint, host, send_sigterm, udp_connect_to, wait, write_bytes,
+import server/scenarios { TestHost, checkpoint, host, send_sigterm, udp_connect_to, wait }
+import ./scenes/helpers {
+  App, audio, camera, file, layered_camera, layered_terms, plain_camera, run_short_of_memory,
+  screen, send, send_from, with_server,
 }
 
 with scenarios
-
-fn with_server(scenario: fn()) {
-  scenarios.run(main, settings: ["--listen", "0.0.0.0:8090"], () => {
-    udp_connect_to("app", 8090)
-    scenario()
-  })
-}
-
-// Sends one datagram, and returns the reply, which is empty if none came.
-fn send(request: [u8], socket: Str = "app") -> Text {
-  write_bytes(socket, request, 1s).bytes().utf8_lossy()
-}
-
-const audio = "audio 2 32000 64000 1"
-const screen = "screen 1 300000 4000000 3"
-const camera = "camera 1 150000 2500000 1"
-const file = "file 0 0 10000000 1"
-const plain_camera = "camera 1 150000 1500000 1"
-const layered_terms = "1 150000 1500000 1 layers=150000,500000,1500000"
-const layered_camera = "camera {layered_terms}"
-
-// An app that numbers its requests, and expects each to be accepted. A test that's about the
-// numbers or a refusal uses its token, and writes out the requests.
-data App { token: Text, last_number: Int = 0 }
-
-// Opens a sender, and registers the streams with the numbers from 1 up.
-fn App.new(streams: [Text]) -> App {
-  reply = send("open 1\n")
-  token =
-    reply.strip_prefix("ok open 1 ")?.strip_suffix("\n") else panic("open was refused: {reply}")
-  var app = App { token }
-  for stream in streams { app.change("register", stream) }
-  app
-}
-
-fn App.change(edit self, verb: Str, words: Str) {
-  @last_number += 1
-  expect send("{verb} {@last_number} {@token} {words}") == "ok {verb} {@last_number}\n"
-}
-
-// Returns the streams' lines in the answer, with commas between them.
-fn App.estimate(edit self, rate: Int) -> Text {
-  @last_number += 1
-  reply = send("estimate {@last_number} {@token} {rate}")
-  lines = reply.lines()
-  expect lines[0] == "ok estimate {@last_number} {rate}"
-  lines[1..].join(", ")
-}
 
 test "each sender gets a token of its own" {
   with_server(() => {
@@ -135,67 +86,12 @@ test "a repeated estimate lists its streams in their first order, whatever their
   })
 }
 
-test "each division and each paused stream is logged once, without the whole token" {
-  with_server(() => {
-    token = App([audio, camera, screen]).token
-    since = checkpoint()
-    for _ in 0..2 { _ = send("estimate 7 {token} 100000") }
-    sender = "sender=\"127.0.0.1/{token.first_bytes(8)}\""
-    paused = "warn: paused for lack of capacity {sender}"
-    rates = `rates="audio:64000"`
-    expect since.log_lines() == [
-      "info: divided {sender} number=7 estimate=100000 allocated=64000 paused=2 {rates}",
-      "{paused} stream=\"camera\" number=7 estimate=100000 priority=1 minimum=150000",
-      "{paused} stream=\"screen\" number=7 estimate=100000 priority=1 minimum=300000",
-    ]
-  })
-}
-
-test "a division that pauses nothing is logged too, and a refused estimate isn't" {
-  with_server(() => {
-    token = App([audio, camera, screen]).token
-    since = checkpoint()
-    _ = send("estimate 7 {token} 2064000")
-    expect send("estimate 6 {token} 100000") == "error estimate 6 stale\n"
-    sender = "sender=\"127.0.0.1/{token.first_bytes(8)}\""
-    rates = `rates="audio:64000 camera:500000 screen:1500000"`
-    expect since.log_lines()
-      == ["info: divided {sender} number=7 estimate=2064000 allocated=2064000 paused=0 {rates}"]
-  })
-}
-
-test "the log has every rate of the largest sender" {
-  with_server(() => {
-    token = App([]).token
-    rate = 1_000_000_000_000 / 256
-    names = List.filled_by(256, number => number.zero_pad(64))
-    for number, name in names {
-      expect send("register {number} {token} {name} 0 {rate} {rate} 1").starts_with("ok")
-    }
-
-    since = checkpoint()
-    _ = send("estimate 1 {token} 1000000000000")
-    expect since.was_logged(names.map(name => "{name}:{rate}").join(" "))
-  })
-}
-
 test "senders don't see each other's streams, even on one socket" {
   with_server(() => {
     (token, other) = (App([audio, camera, screen]).token, App([]).token)
     expect send("remove 1 {other} audio") == "ok remove 1\n"
     expect send("estimate 1 {other} 50000") == "ok estimate 1 50000\n"
     expect send("estimate 1 {token} 50000").contains("audio 50000 running")
-  })
-}
-
-// Sends one datagram from another machine, and returns the reply. The server is at 10.0.0.1.
-fn send_from(machine: TestHost, request: Str) -> Text {
-  machine.run_function(() => {
-    :ok(socket) = Udp.connect("10.0.0.1", 8090) else panic("the network is up")
-    var reply = List<u8>()
-    expect Udp.write(socket, request) is :sent
-    expect tasks.limit_waits(1s, () => Udp.receive(socket, edit reply, 65_000)) is :ok(_, _)
-    reply.utf8_lossy()
   })
 }
 
@@ -296,67 +192,6 @@ test "a full sender can still change and remove streams" {
     expect send("remove 302 {token} s1") == "ok remove 302\n"
     expect send("register 303 {token} more 0 1 1 1") == "ok register 303\n"
     expect send("estimate 1 {token} 1000").count("running") == 256
-  })
-}
-
-fn run_short_of_memory() {
-  runtime.simulate_memory_shortage(true)
-  expect send("open 1") == "error open 1 out_of_memory\n"
-}
-
-test "a call that added a stream before memory ran short is told when its path falls" {
-  with_server(() => {
-    token = App([audio, camera]).token
-    first_answer = "ok estimate 1 2000000\naudio 64000 running\ncamera 1936000 running\n"
-    expect send("estimate 1 {token} 2000000") == first_answer
-    expect send("register 3 {token} {screen}") == "ok register 3\n"
-    run_short_of_memory()
-    expect send("estimate 1 {token} 2000000") == first_answer
-    expect send("estimate 2 {token} 200000")
-      == "ok estimate 2 200000\naudio 50000 running\ncamera 150000 running\nscreen 0 paused\n"
-  })
-}
-
-test "a first estimate is answered when memory is short" {
-  with_server(() => {
-    token = App([audio, camera]).token
-    run_short_of_memory()
-    expect send("estimate 1 {token} 200000")
-      == "ok estimate 1 200000\naudio 50000 running\ncamera 150000 running\n"
-  })
-}
-
-test "a call that swapped one stream for another is answered when memory is short" {
-  with_server(() => {
-    token = App([audio, camera]).token
-    expect send("estimate 1 {token} 2000000").starts_with("ok")
-    expect send("remove 3 {token} camera") == "ok remove 3\n"
-    expect send("register 4 {token} {screen}") == "ok register 4\n"
-    run_short_of_memory()
-    expect send("estimate 2 {token} 400000")
-      == "ok estimate 2 400000\naudio 64000 running\nscreen 336000 running\n"
-  })
-}
-
-test "a new stream is refused when memory is short, and the others are still answered for" {
-  with_server(() => {
-    token = App([audio, camera]).token
-    run_short_of_memory()
-    expect send("register 3 {token} {screen}") == "error register 3 out_of_memory\n"
-    expect send("estimate 1 {token} 2064000")
-      == "ok estimate 1 2064000\naudio 64000 running\ncamera 2000000 running\n"
-  })
-}
-
-test "streams that are changed or removed when memory is short are divided as they now are" {
-  with_server(() => {
-    token = App([audio, camera]).token
-    run_short_of_memory()
-    expect send("register 3 {token} camera 1 150000 500000 1") == "ok register 3\n"
-    expect send("estimate 1 {token} 2064000")
-      == "ok estimate 1 2064000\naudio 64000 running\ncamera 500000 running\n"
-    expect send("remove 4 {token} audio") == "ok remove 4\n"
-    expect send("estimate 2 {token} 200000") == "ok estimate 2 200000\ncamera 200000 running\n"
   })
 }
 
@@ -480,33 +315,6 @@ test "the longest hold lasts for 1000 answers" {
     expect app.estimate(200000) == "camera 150000 running"
     for _ in 0..1000 { expect app.estimate(600000) == "camera 150000 running held" }
     expect app.estimate(600000) == "camera 500000 running"
-  })
-}
-
-test "a stream below a held one waits for it, and then for its own hold, though memory is short" {
-  with_server(() => {
-    var app = App(["{screen} hold=1", "file 0 1000 50000 1 hold=1"])
-    run_short_of_memory()
-    expect app.estimate(0) == "screen 0 paused, file 0 paused"
-    expect app.estimate(5000000) == "screen 0 paused held, file 0 paused"
-    expect app.estimate(5000000) == "screen 4000000 running, file 0 paused held"
-    expect app.estimate(5000000) == "screen 4000000 running, file 50000 running"
-  })
-}
-
-test "the log doesn't blame capacity for a held stream, or for one that's below it" {
-  with_server(() => {
-    var app = App(["large 1 900 900 1", "small 1 10 20 1 hold=1", "file 0 5 9 1"])
-    _ = app.estimate(0)
-    since = checkpoint()
-    _ = app.estimate(100)
-    sender = "sender=\"127.0.0.1/{app.token.first_bytes(8)}\""
-    numbers = "number=5 estimate=100"
-    expect since.log_lines()[1..] == [
-      "warn: paused for lack of capacity {sender} stream=\"large\" {numbers} priority=1 minimum=900",
-      "warn: held paused {sender} stream=\"small\" {numbers} priority=1 minimum=10",
-      "warn: paused below a held stream {sender} stream=\"file\" {numbers} priority=0 minimum=5",
-    ]
   })
 }
 
@@ -759,93 +567,5 @@ test "a stop signal ends the server at once" {
     since = checkpoint()
     send_sigterm()
     expect since.exit_codes() == [0] and checkpoint().at - since.at < 1000
-  })
-}
-
-// In these steps every estimate is ample, so an answer shows exactly which changes it took in.
-type Step =
-  | register(number: Int, name: Text, rate: Int)
-  | remove(number: Int, name: Text)
-  | cap(number: Int, name: Text, rate: Int)
-  | estimate(number: Int)
-
-data Model {
-  streams: List<(Text, Int)> = [],
-  caps: Map<Text, Int> = Map(),
-  last_change: Int = 0,
-  last_estimate: Int = 0,
-}
-
-fn Step.request(self, token: Str) -> Text {
-  match self {
-    :register(number, name, rate) => "register {number} {token} {name} 0 0 {rate} 1"
-    :remove(number, name) => "remove {number} {token} {name}"
-    :cap(number, name, rate) => "cap {number} {token} {name} {rate}"
-    :estimate(number) => "estimate {number} {token} 1000"
-  }
-}
-
-fn Model.reply(edit self, step: Step) -> Text {
-  match step {
-    :register(number, name, rate) => {
-      if number < @last_change { return "error register {number} stale\n" }
-      @last_change = number
-      match @streams.find_where(stream => stream.0 == name) {
-        some(at) => @streams[at] = (name, rate)
-        none => @streams.push((name, rate))
-      }
-
-      "ok register {number}\n"
-    }
-    :remove(number, name) => {
-      if number < @last_change { return "error remove {number} stale\n" }
-      @last_change = number
-      @streams.retain(stream => stream.0 != name)
-      @caps.swap_remove(name)
-      "ok remove {number}\n"
-    }
-    :cap(number, name, rate) => {
-      if number < @last_change { return "error cap {number} stale\n" }
-      if @streams.all(stream => stream.0 != name) { return "error cap {number} unknown_stream\n" }
-      @last_change = number
-      @caps[name] = rate
-      "ok cap {number}\n"
-    }
-    :estimate(number) => {
-      if number < @last_estimate { return "error estimate {number} stale\n" }
-      @last_estimate = number
-      "ok estimate {number} 1000\n"
-        + @streams
-          .map(((name, rate)) => "{name} {min(rate, @caps.get(name) else rate)} running\n")
-          .join("")
-    }
-  }
-}
-
-test "changes and estimates that race are answered as if they came one at a time" {
-  callers: List<List<Step>> = [
-    [:register(1, "audio", 10), :register(4, "audio", 11), :remove(7, "camera")],
-    [:register(2, "camera", 20), :remove(6, "audio"), :register(8, "screen", 30)],
-    [:cap(3, "audio", 5), :cap(5, "camera", 15), :cap(9, "screen", 25)],
-    [:estimate(1), :estimate(3), :estimate(5)],
-    [:estimate(2), :estimate(4), :estimate(6)],
-  ]
-  with_server(() => {
-    token = App([]).token
-    for caller in 0..callers.size { udp_connect_to("caller-{caller}", 8090) }
-    histories = simulate(only: [], () => tasks.map_index(callers.size, caller => {
-      callers[caller].map(
-        step => concurrency_check.call(step, Timing { gaps: [0s, 1ms, 150ms] }, sent => {
-          send(sent.request(token), "caller-{caller}")
-        })
-      )
-    }))
-
-    calls = concurrency_check.merge(histories)
-    violation = concurrency_check.find_violation(Model {}, calls, (model, call) => {
-      call.result == model.reply(call.request)
-    })
-
-    expect violation is none
   })
 }
