@@ -6,7 +6,7 @@ with scenarios
 
 test "a stop signal ends the server at once" {
   with_server(() => {
-    _ = App([]).token
+    _ = App([])
     since = checkpoint()
     send_sigterm()
     expect since.exit_codes() == [0] and checkpoint().at - since.at < 1000

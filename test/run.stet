@@ -1,5 +1,6 @@
 // Runs the built server over real sockets: with the largest senders, with as many senders as one
-// address may have, with too little memory, and with a log that nobody reads.
+// address may have, with too little memory, with a log that nobody reads, and with no port.
+import exec
 import net
 import tasks
 import ./callers { Caller, Sender, lines_of, long_named_streams }
@@ -213,6 +214,25 @@ fn try_flooding_the_log(caller: Caller) {
   }
 }
 
+fn expect_no_start(arguments: [Text], exit_code: Int) {
+  run = exec.run(servers.command_for("64M", arguments), timeout: 20s) catch e {
+    panic("a server with {arguments} didn't end: {e}")
+  }
+
+  if run.status != :exited(exit_code) {
+    panic("a server with {arguments} exited with {run.code()}")
+  }
+
+  if (run.unchecked_output + run.error).contains("listening on") {
+    panic("a server with {arguments} said that it was listening")
+  }
+}
+
+fn try_starting_without_a_port(taken: net.Port) {
+  expect_no_start([], exit_code: 2)
+  expect_no_start(["--listen", "{servers.loopback}:{taken}"], exit_code: 1)
+}
+
 // Each case has a server of its own, so they run side by side.
 fn main() {
   _ = tasks.all(
@@ -224,5 +244,6 @@ fn main() {
     () => with_server("32M", server => try_changing_layers_when_full(Caller(server))),
     () => with_server("16M", server => try_capping_when_full(Caller(server))),
     () => with_server("1G", log: :pipe, server => try_flooding_the_log(Caller(server))),
+    () => with_server("64M", try_starting_without_a_port),
   )
 }

@@ -18,6 +18,11 @@ pub fn wildcard_host() -> Text {
   if named.is_blank() { loopback } else { named }
 }
 
+pub fn command_for(memory: Str, arguments: [Text]) -> exec.Command {
+  program = Env.get("PROGRAM") else panic("PROGRAM isn't set")
+  exec.any_program("env", ["STET_MEMORY={memory}", copy Str(program)] + arguments)
+}
+
 // Runs `work` against a server of its own, on a free port. With `log: :pipe`, nobody reads the log.
 pub fn with_server<T: Owned>(
   memory: Str,
@@ -25,9 +30,7 @@ pub fn with_server<T: Owned>(
   log: exec.Stdio = :default,
   work: fn(net.Port) -> T,
 ) -> T {
-  program = Env.get("PROGRAM") else panic("PROGRAM isn't set")
-  command =
-    exec.any_program("env", ["STET_MEMORY={memory}", copy Str(program), "--listen", "{host}:0"])
+  command = command_for(memory, ["--listen", "{host}:0"])
   :started(server) = exec.start(command, exec.Start { output: :pipe, error: log })
     else panic("the server didn't start")
   line = Exec.stream(server, :output)?.next() else panic("the server didn't start")

@@ -1,6 +1,6 @@
 // What a cap does to later answers.
 import server/scenarios
-import ./helpers { App, audio, camera, file, layered_camera, screen, with_server }
+import ./helpers { App, audio, camera, file, layered_camera, screen, send, with_server }
 
 with scenarios
 
@@ -33,6 +33,16 @@ test "a cap replaces the one before it, and never raises a maximum" {
     expect app.estimate(9000000) == "camera 2000000 running"
     app.change("cap", "camera 3000000")
     expect app.estimate(9000000) == "camera 2500000 running"
+  })
+}
+
+test "a cap above a maximum is kept, and applies once the maximum is higher" {
+  with_server(() => {
+    var app = App([camera])
+    app.change("cap", "camera 3000000")
+    expect app.estimate(9000000) == "camera 2500000 running"
+    app.change("register", "camera 1 150000 4000000 1")
+    expect app.estimate(9000000) == "camera 3000000 running"
   })
 }
 
@@ -71,6 +81,31 @@ test "a capped stream keeps its place and its run of held answers" {
   })
 }
 
+test "an answer ends the run of a held stream that's capped below its next layer" {
+  with_server(() => {
+    var app = App(["{layered_camera} hold=2"])
+    expect app.estimate(200000) == "camera 150000 running"
+    expect app.estimate(600000) == "camera 150000 running held"
+    app.change("cap", "camera 400000")
+    expect app.estimate(600000) == "camera 150000 running"
+    app.change("cap", "camera none")
+    for _ in 0..2 { expect app.estimate(600000) == "camera 150000 running held" }
+    expect app.estimate(600000) == "camera 500000 running"
+  })
+}
+
+test "a cap that's lifted before the next estimate doesn't end a run of held answers" {
+  with_server(() => {
+    var app = App(["{layered_camera} hold=2"])
+    expect app.estimate(200000) == "camera 150000 running"
+    expect app.estimate(600000) == "camera 150000 running held"
+    app.change("cap", "camera 400000")
+    app.change("cap", "camera none")
+    expect app.estimate(600000) == "camera 150000 running held"
+    expect app.estimate(600000) == "camera 500000 running"
+  })
+}
+
 test "registering a stream again keeps its cap, and removing it forgets the cap" {
   with_server(() => {
     var app = App([camera])
@@ -83,5 +118,15 @@ test "registering a stream again keeps its cap, and removing it forgets the cap"
     app.change("remove", "camera")
     app.change("register", camera)
     expect app.estimate(9000000) == "camera 2500000 running"
+  })
+}
+
+test "a stream that's named none can be capped, and have its cap lifted" {
+  with_server(() => {
+    token = App(["none 1 1 10 1"]).token
+    expect send("cap 2 {token} none 5") == "ok cap 2\n"
+    expect send("estimate 1 {token} 20") == "ok estimate 1 20\nnone 5 running\n"
+    expect send("cap 3 {token} none none") == "ok cap 3\n"
+    expect send("estimate 2 {token} 20") == "ok estimate 2 20\nnone 10 running\n"
   })
 }

@@ -1,6 +1,6 @@
 // Streams that wait before they rise.
 import server/scenarios
-import ./helpers { App, audio, layered_camera, plain_camera, screen, send, with_server }
+import ./helpers { App, audio, camera, layered_camera, plain_camera, screen, send, with_server }
 
 with scenarios
 
@@ -81,6 +81,16 @@ test "a stream that's given a hold while it's paused waits, until its hold is lo
     for _ in 0..3 { expect app.estimate(400000) == "screen 0 paused held" }
     app.change("register", "{screen} hold=2")
     expect app.estimate(400000) == "screen 400000 running"
+  })
+}
+
+test "a plain stream that's given layers is held for those above its last rate" {
+  with_server(() => {
+    var app = App([camera])
+    expect app.estimate(400000) == "camera 400000 running"
+    app.change("register", "{layered_camera} hold=1")
+    expect app.estimate(600000) == "camera 150000 running held"
+    expect app.estimate(600000) == "camera 500000 running"
   })
 }
 

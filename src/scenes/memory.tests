@@ -48,6 +48,21 @@ test "a new stream is refused when memory is short, and the others are still ans
   })
 }
 
+test "a removed name is new when memory is short, and a full sender is still told that it's full" {
+  with_server(() => {
+    token = App([camera]).token
+    first_answer = "ok estimate 1 400000\ncamera 400000 running\n"
+    expect send("estimate 1 {token} 400000") == first_answer
+    full = App(List.filled_by(256, at => "s{at} 0 1 1 1")).token
+    run_short_of_memory()
+    expect send("register 257 {full} more 0 1 1 1") == "error register 257 too_many_streams\n"
+    expect send("remove 2 {token} camera") == "ok remove 2\n"
+    expect send("register 3 {token} {camera}") == "error register 3 out_of_memory\n"
+    expect send("estimate 1 {token} 400000") == first_answer
+    expect send("estimate 2 {token} 400000") == "ok estimate 2 400000\n"
+  })
+}
+
 test "streams that are changed or removed when memory is short are divided as they now are" {
   with_server(() => {
     token = App([audio, camera]).token

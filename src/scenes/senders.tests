@@ -1,6 +1,6 @@
 // Whose a sender is, and how long it stays open.
 import server/scenarios { TestHost, host, udp_connect_to, wait }
-import ./helpers { App, audio, camera, screen, send, send_from, with_server }
+import ./helpers { App, audio, camera, layered_camera, screen, send, send_from, with_server }
 
 with scenarios
 
@@ -73,6 +73,33 @@ test "no reply depends on another sender's streams" {
   with_server(() => {
     outsider = host("outsider")
     expect overheard(outsider, ["audio 9 70 80 5", "camera 1 40 50 1"]) == overheard(outsider, [])
+  })
+}
+
+// A sender is packed whenever another is saved, so this one is unpacked for each request.
+test "a sender forgets nothing when another's requests come between its own" {
+  with_server(() => {
+    token = App([]).token
+    var other = App([audio])
+    held_answer = "ok estimate 2 2000000\naudio 64000 running\ncamera 150000 running held\n"
+    exchanges: List<(Text, Text)> = [
+      ("register 1 {token} {layered_camera} hold=1", "ok register 1\n"),
+      ("register 2 {token} {audio}", "ok register 2\n"),
+      ("cap 3 {token} camera 600000", "ok cap 3\n"),
+      (
+        "estimate 1 {token} 300000",
+        "ok estimate 1 300000\naudio 64000 running\ncamera 150000 running\n",
+      ),
+      ("estimate 2 {token} 2000000", held_answer),
+      ("remove 4 {token} audio", "ok remove 4\n"),
+      ("remove 4 {token} audio", "ok remove 4\n"),
+      ("estimate 2 {token} 2000000", held_answer),
+      ("estimate 3 {token} 2000000", "ok estimate 3 2000000\ncamera 500000 running\n"),
+    ]
+    for (request, reply) in exchanges {
+      expect send(request) == reply
+      expect other.estimate(50000) == "audio 50000 running"
+    }
   })
 }
 
