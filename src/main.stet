@@ -6,10 +6,9 @@ must only panic explicitly
 import cli
 import logging
 import net
-import runtime
 import serving
 import tasks
-import server/config
+import ./memory
 import ./privacy
 import ./protocol
 import ./registry { Registry, Senders }
@@ -24,23 +23,11 @@ claim never uses Senders except [
   service.handle,
   Senders.close_silent,
   Senders.refit,
-  Senders.memory_used,
-  Senders.memory_in_holes,
+  Senders.memory_usage,
 ]
 
 // A longer datagram is dropped.
 const max_request_size = 1024
-
-// This may be taken at any time, even on a full server, by a log that isn't read or by the socket.
-// One that listens on every address remembers its latest callers in up to 2.1 MB, and keeps that
-// after they've gone.
-const reserve = 3_100_000
-
-// This is for the runtime, and for spare room in the maps of senders.
-const overhead = 600_000
-
-// The senders and their holes may pass their share by this much, since the runtime lets off some.
-const max_overrun = 1_000_000
 
 data Options is cli.Cli {
   listen: net.Address,  // where senders send their requests
@@ -59,19 +46,6 @@ fn next_datagram(socket: net.Socket) -> tasks.Next<Datagram> {
     :refused | :timed_out => :not_yet
     :closed | :canceled | :malformed => :done
   }
-}
-
-// The senders are held to a fixed share of the memory, so that their room is the same after a crowd
-// as before it.
-fn may_grow() -> Bool {
-  limit = runtime.read(:memory_limit) else return config.has_memory_for_growth()
-  share = serving.Split.full.of(limit) - reserve - overhead
-  used = Senders.memory_used()
-
-  // The maps of senders can't use the holes that freed blocks leave. If the two together may have
-  // taken the reserve, the runtime has to show that it's still there.
-  is_reserve_at_risk = used + Senders.memory_in_holes() >= share + max_overrun
-  used < share and config.has_memory_for_growth(if is_reserve_at_risk { reserve } else { 0 })
 }
 
 fn answer(socket: net.Socket, datagram: Datagram) {
@@ -98,7 +72,7 @@ fn answer(socket: net.Socket, datagram: Datagram) {
   // Only a Unix socket's peers have no endpoint, and they can't be replied to.
   source = datagram.peer.endpoint() else return
   request = protocol.parse(datagram.bytes) else return
-  reply = service.handle(source.address, request, may_grow())
+  reply = service.handle(source.address, request, memory.may_grow(Senders.memory_usage()))
 
   // A reply that can't be sent is like one that's lost on the way: the sender asks again.
   _ = Udp.reply(socket, datagram.peer, protocol.format(request, reply))

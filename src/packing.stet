@@ -31,27 +31,14 @@ spec fn fields_of(sender: Sender) -> Fields {
   }
 }
 
-// The most bytes that a sender is written in without its streams, but with its last estimate and a
-// last change that's a removal or a cap.
-const max_sender_bytes = 120
-
-// The same for a stream without its name and layers, but with its cap and its line in an answer.
-const max_row_bytes = 72
-
-// The most bytes that the sender could come to without a new name or more layers. It always has
-// this much room, so that no other request has to be refused when memory is short.
-fn Sender.room(self) -> Size {
-  sizes = @streams.varying_sizes()
-
-  // Its last change may repeat any stream's name and layers.
-  max_sender_bytes + sizes.sum(size => max_row_bytes + size) + (sizes.max() else 0)
-}
+fn Sender.max_packed_size(self) -> Size { memory.max_packed_size(@streams.row_shapes()) }
 
 // It's left whole until `pack` is called.
 pub fn KeptSender.new(take sender: Sender) -> KeptSender {
   claim result.sender == old sender
 
-  block_count = u32.of(blocks.count_for(sender.room())) else panic("a sender has at most 512 rows")
+  block_count =
+    u32.of(blocks.count_for(sender.max_packed_size())) else panic("a sender has at most 512 rows")
   KeptSender { form: :whole(Box.of(sender)), block_count, sender: proof_only(old sender) }
 }
 
@@ -59,12 +46,12 @@ pub fn KeptSender.pack(edit self) {
   claim @is_packed() and @sender == old @sender and @block_count == old @block_count
 
   :whole(boxed) = @form else return
-  room = boxed.room()
+  capacity = boxed.max_packed_size()
   Sender { streams, last_change, last_estimate } = boxed.value
   var written = List<u8>()
-  written.reserve(room)
+  written.reserve(capacity)
   bytes.encode_to(Fields { streams, last_change, last_estimate }, edit written)
-  @form = :packed(Blocks(written, room))
+  @form = :packed(Blocks(written, capacity))
 }
 
 pub fn KeptSender.get(self) -> Sender {

@@ -1,6 +1,6 @@
 // The table of open senders, which all requests share.
 import addr { Addr }
-import ./blocks
+import ./memory { BlockTally, Usage }
 import ./sender { KeptSender, Sender }
 
 pub const max_senders = 20_000
@@ -14,34 +14,19 @@ pub type Token = Text where it.size == 32
 // can't aim a large reply at someone else.
 pub data SenderKey { address: Addr, token: Token }
 
-pub shared port Senders = Registry {
-  open,
-  find,
-  save,
-  close,
-  close_silent,
-  refit,
-  memory_used,
-  memory_in_holes,
-}
+pub shared port Senders = Registry { open, find, save, close, close_silent, refit, memory_usage }
 
 data Entry { kept: KeptSender, heard_at: MonotonicTime }
-
-// The bytes of memory that each of these takes, as measured, with its share of a page or a map.
-const memory_per_block = blocks.block_size + 8
-const memory_per_entry = 128
-const memory_per_address = 48
 
 pub type Registry {
   senders: Map<SenderKey, Entry>,
   counts: Map<Addr, Int>,
-  block_count: Int,
-  most_blocks: Int,  // the highest that `block_count` has been
-  spare: Size,       // how many more senders the maps are sure to have room for
+  blocks: BlockTally,
+  free_slots: Size,  // how many more senders the maps are sure to hold without growing
   last_saved: SenderKey?,
 }
-  claim @block_count == @senders.values().sum(entry => entry.kept.block_count)
-  claim @block_count <= @most_blocks <= max_senders * u32.max_value()
+  claim @blocks.count == @senders.values().sum(entry => entry.kept.block_count)
+  claim @blocks.count <= @blocks.peak <= max_senders * u32.max_value()
   claim every key, entry in @senders { @last_saved == key or entry.kept.is_packed() }
   claim @senders.size <= max_senders
   claim every _, count in @counts { 0 < count <= max_senders_per_address }
@@ -63,27 +48,14 @@ spec fn Registry.differs_only_at(self, key: SenderKey, before: Registry) -> Bool
 }
 
 pub fn Registry.new() -> Registry {
-  Registry {
-    senders: Map(),
-    counts: Map(),
-    block_count: 0,
-    most_blocks: 0,
-    spare: 0,
-    last_saved: none,
-  }
+  Registry { senders: Map(), counts: Map(), blocks: BlockTally {}, free_slots: 0, last_saved: none }
 }
 
-// It depends only on the senders that are open, and not on who has come and gone.
-pub fn Registry.memory_used(self) -> Int {
-  claim if @senders.is_empty() { result == 0 }
+pub fn Registry.memory_usage(self) -> Usage {
+  claim if @senders.is_empty() { result.used == 0 }
 
-  @block_count * memory_per_block
-    + @senders.size * memory_per_entry
-    + @counts.size * memory_per_address
+  Usage.of(@blocks, sender_count: @senders.size, address_count: @counts.size)
 }
-
-// The most that freed blocks could still be taking, in pages that other blocks keep in use.
-pub fn Registry.memory_in_holes(self) -> Int { (@most_blocks - @block_count) * memory_per_block }
 
 // Returns false if there's no room for another sender, or if the key is in use.
 pub fn Registry.open(edit self, key: SenderKey, now: MonotonicTime) -> Bool {
@@ -97,12 +69,11 @@ pub fn Registry.open(edit self, key: SenderKey, now: MonotonicTime) -> Bool {
   if @senders.has(key) { return false }
   count = @counts.get(key.address) else 0
   if @senders.size >= max_senders or count >= max_senders_per_address { return false }
-  if @spare == 0 { @refit() }
-  @spare -= 1
+  if @free_slots == 0 { @refit() }
+  @free_slots -= 1
   var kept = KeptSender(Sender.new())
   kept.pack()
-  @block_count += kept.block_count
-  @most_blocks = max(@most_blocks, @block_count)
+  @blocks.recount(before: 0, after: kept.block_count)
   @senders[key] = Entry { kept, heard_at: now }
   @counts[key.address] = count + 1
   true
@@ -126,8 +97,7 @@ pub fn Registry.save(edit self, key: SenderKey, take sender: Sender, now: Monoto
 
   edit entry = @senders.get(key) else panic("only a sender that was just found is saved")
   kept = KeptSender(sender)
-  @block_count += Int(kept.block_count) - entry.kept.block_count
-  @most_blocks = max(@most_blocks, @block_count)
+  @blocks.recount(before: entry.kept.block_count, after: kept.block_count)
   entry = Entry { kept, heard_at: now }
 }
 
@@ -138,7 +108,7 @@ pub fn Registry.close(edit self, key: SenderKey) {
   claim never panics
 
   entry = @senders.swap_remove(key) else return
-  @block_count -= entry.kept.block_count
+  @blocks.recount(before: entry.kept.block_count, after: 0)
   edit count = @counts.get(key.address) else panic("each open sender is counted")
   count -= 1
   if count == 0 { @counts.swap_remove(key.address) }
@@ -179,18 +149,18 @@ pub fn Registry.close_silent(edit self, now: MonotonicTime) {
 // that it has lost, and doubles when it's full. This takes time for each open sender, so it isn't
 // done at every close.
 pub fn Registry.refit(edit self) {
-  claim @senders == old @senders and @counts == old @counts and @spare > 0
+  claim @senders == old @senders and @counts == old @counts and @free_slots > 0
 
-  @spare = @senders.size / 16 + 1
-  rebuild(edit @senders, @spare)
-  rebuild(edit @counts, @spare)
+  @free_slots = @senders.size / 16 + 1
+  rebuild(edit @senders, @free_slots)
+  rebuild(edit @counts, @free_slots)
 }
 
-fn rebuild<K: Key + Owned, V: Owned>(edit map: Map<K, V>, spare: Size) {
+fn rebuild<K: Key + Owned, V: Owned>(edit map: Map<K, V>, free_slots: Size) {
   claim identical(map.entry_list(), (old map).entry_list())
 
   entries = replace(edit map, Map()).into_list()
-  map.reserve(entries.size + spare)
+  map.reserve(entries.size + free_slots)
   for at, (key, value) in take entries {
     invariant identical(map.entry_list(), (old map).entry_list()[..at])
 

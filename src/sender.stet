@@ -10,6 +10,7 @@ import ./answer { Answer, Line, total_of }
 import ./blocks { Blocks }
 import ./division { Division }
 import ./holding { Entrant }
+import ./memory
 import ./registered { Registered }
 import ./stream { Name, Rate, Stream, allows_minimum }
 import ./stream_table { StreamTable }

@@ -21,12 +21,12 @@ fn widest_stream(name: Name, layer_count: Size) -> Stream {
   Stream { name, priority: 255, minimum, maximum, weight: 1000, layers, hold: 1000 }
 }
 
-test "the widest caps, answers and last changes fit in the room that a sender was given" {
+test "the widest caps, answers and last changes fit in the bytes that a sender is charged for" {
   (stream_count, name_size, layer_count) = (each(0, 1, 200, 256), each(3, 64), each(0, 1, 8))
   streams = List.filled_by(stream_count, at => widest_stream(at.zero_pad(name_size), layer_count))
   var sender = Sender.new(), number = (1 << 56) - 1000
   for at, stream in streams { sender.apply(at, :register(stream), may_grow: true) }
-  room = sender.room()
+  charged = sender.max_packed_size()
 
   for stream in streams {
     number += 1
@@ -43,5 +43,7 @@ test "the widest caps, answers and last changes fit in the room that a sender wa
   sender.apply(1 << 56, last_change, may_grow: false)
   var kept = KeptSender(sender)
   kept.pack()
-  expect sender.room() == room and kept.form is :packed(packed) and packed.bytes().size <= room
+  expect sender.max_packed_size() == charged
+    and kept.form is :packed(packed)
+    and packed.bytes().size <= charged
 }

@@ -124,9 +124,9 @@ test "no request makes a sender larger when memory is short" (steps: List<(Step,
   for turn, (step, may_grow) in steps {
     if step is :register(size, _) { names.push("a".repeat(size)) }
     before = measure(token, 3 * turn)
-    used_before = Senders.memory_used()
+    used_before = Senders.memory_usage().used
     _ = send(step.datagram(3 * turn + 1, token, names), may_grow)
-    expect may_grow or Senders.memory_used() <= used_before
+    expect may_grow or Senders.memory_usage().used <= used_before
     expect may_grow or measure(token, 3 * turn + 2) <= before
   }
 }
@@ -148,10 +148,10 @@ test "senders that have gone leave the rest, and the memory in use, as they were
   crowd: List<(List<Step>, Bool)>,
 ) {
   token = open_after(own_steps)
-  (sender, used) = (find(token), Senders.memory_used())
+  (sender, used) = (find(token), Senders.memory_usage().used)
   for (steps, is_closed) in crowd {
     other = open_after(steps)
-    expect Senders.memory_used() > used
+    expect Senders.memory_usage().used > used
     if is_closed { expect send("close 0 {other}") == :done }
   }
 
@@ -163,7 +163,7 @@ test "senders that have gone leave the rest, and the memory in use, as they were
   )
   Senders.close_silent(Clock.monotonic())
   Senders.refit()
-  expect find(token) == sender and Senders.memory_used() == used
+  expect find(token) == sender and Senders.memory_usage().used == used
 }
 
 test "a refused request doesn't end a sender's silence" {

@@ -5,6 +5,7 @@
 import bytes { Bytes }
 import ./answer { Line, Outcome }
 import ./holding { Entrant }
+import ./memory { RowShape }
 import ./registered { Registered }
 import ./stream { Hold, Layers, Name, Rate, Stream, allows_minimum, max_weight }
 
@@ -31,10 +32,6 @@ data PlacedLine { place: Size, line: Line }
 // `current` is none once the stream has been removed, and `answered` is none if the last answer
 // didn't have it.
 data Row { name: Name, current: Terms?, answered: Answered? }
-
-const layer_size = 8
-
-pub type VaryingSize = Int where 0 <= it <= stream.max_name_size + stream.max_layers * layer_size
 
 // The rows are in the order that they were added.
 pub type StreamTable { rows: List<Row> }
@@ -95,9 +92,11 @@ pub fn StreamTable.entrants(self) -> List<Entrant> {
   @rows.filter_map(row => (try row.registered()).entrant())
 }
 
-// The bytes that each row's name and layers are written in, at most.
-pub fn StreamTable.varying_sizes(self) -> List<VaryingSize> {
-  @rows.map(row => VaryingSize(row.name.size + (row.current?.layers.size else 0) * layer_size))
+pub fn StreamTable.row_shapes(self) -> List<RowShape> {
+  @rows.map(row => RowShape {
+    name_size: row.name.size,
+    layer_count: row.current?.layers.size else 0,
+  })
 }
 
 // The lines of the last answer.
