@@ -15,15 +15,20 @@ import server/config
 import ./blocks
 import ./stream { max_layers, max_name_size }
 
-// The most bytes that each part of a sender is packed in.
+// The most bytes that each part of a sender is packed in. The first two are the size of the widest
+// such part, rounded up to a multiple of 8. If you add a field, give it its widest value in the
+// tests that `stet test --only widest` runs, and the one that fails shows the new figure.
 pub const sender_bytes = 120  // with its last estimate and last change, and no streams
-pub const row_bytes = 72  // a stream with its cap and its line in an answer, and no name or layers
+pub const row_bytes = 72  // a stream's cap, terms and line in an answer, but not its name or layers
 pub const layer_bytes = 8
 
-// The bytes of memory that each of these takes, with its share of a page or a map.
+// The bytes of memory that each of these takes, as measured, with its share of a page or a map. If
+// you change what the registry's maps hold, run slow/sizes.stet before and after. Add the growth of
+// its first figure to `memory_per_sender`, and any further growth of its second to
+// `memory_per_address`. It shows some 5% more than is counted, which `overhead` has to cover.
 const memory_per_block = blocks.block_size + 8
-const memory_per_sender = 128
-const memory_per_address = 48
+const memory_per_sender = 128  // its key, token and entry in `Registry.senders`
+const memory_per_address = 48  // its entry in `Registry.counts`
 
 // This may be taken at any time, even on a full server, by a log that isn't read or by the socket.
 // One that listens on every address remembers its latest callers in up to 2.1 MB, and keeps that

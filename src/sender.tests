@@ -12,6 +12,16 @@ test "a sender is unpacked as it was packed" (steps: List<(Change, Rate?)>) {
   }
 }
 
+test "a sender with no streams is charged for the widest that it can be" {
+  var sender = Sender.new()
+  sender.apply(1 << 56, :remove("x".repeat(64)), may_grow: false)
+  _ = sender.divide(1 << 56, max_rate)
+  var kept = KeptSender(sender)
+  kept.pack()
+  :packed(packed) = kept.form else panic("it was just packed")
+  expect packed.bytes().size.round_up(8) == memory.sender_bytes
+}
+
 // Its numbers take as many bytes as they can, and 200 such streams can all run.
 fn widest_stream(name: Name, layer_count: Size) -> Stream {
   minimum = max_rate / 200
