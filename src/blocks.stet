@@ -2,7 +2,7 @@
 //
 // The runtime can only use a hole in a page of memory for another value of the same size, and a
 // page with anything in it counts as used. So if senders were kept as values of many sizes, the few
-// who outlast a crowd would keep most of its room taken. A freed block suits any sender.
+// who outlast a crowd would keep most of its memory taken. A freed block suits any sender.
 
 pub const block_size = 128
 const link_size = 8
@@ -23,12 +23,12 @@ pub spec fn Blocks.contents(self) -> [u8] { payload_of(@first)[..@size] }
 
 pub fn count_for(size: Size) -> Size { size.ceil_div(payload_size) }
 
-// They have space for at least `room` bytes, however few they hold.
-pub fn Blocks.new(take bytes: List<u8>, room: Size) -> Blocks {
+// They have space for at least `capacity` bytes, however few they hold.
+pub fn Blocks.new(take bytes: List<u8>, capacity: Size) -> Blocks {
   claim result.contents() == old bytes
 
   size = bytes.size
-  count = count_for(max(size, room))
+  count = count_for(max(size, capacity))
   bytes.grow_to(count * payload_size, 0)
   var first: Box<Block>? = none
   for at in reverse 0..count {

@@ -66,7 +66,7 @@ test "a paused stream is held while it fits, until it has served its hold" {
   expect describe([after(camera(), none, times_held: 2)], 100) == "camera=90"
 }
 
-test "a held stream leaves its room to its own priority, and nothing runs or is held below it" {
+test "a held stream leaves its bandwidth to its own priority, and nothing runs or is held below it" {
   (peer, lower) = (stream("peer", 1, 95, 200), stream("lower", 0, 0, 5))
   expect describe([after(camera(), none), after(peer, 95), after(lower, none)], 100)
     == "peer=100 camera=paused,held:1 lower=paused"

@@ -4,7 +4,7 @@ import system { LogField, LogRecord }
 import ./division { Division }
 import ./registry { SenderKey }
 
-// This is room for the rates of as many streams as a sender can have.
+// This is enough for the rates of as many streams as a sender can have.
 const max_field_size = 32_000
 
 // Writes one line for the division, and one for each stream that it paused.

@@ -151,10 +151,10 @@ pub fn allocate(take entrants: List<Entrant>, estimate: Rate) -> List<Allocation
     at = step.turn.at
     if allocations[at].rate != step.from { continue }
     spec before = allocations
-    has_room = fits(allocations, step, estimate)
-    is_held = has_room and allocations[at].entrant.waits_for_layer(step.to)
+    step_fits = fits(allocations, step, estimate)
+    is_held = step_fits and allocations[at].entrant.waits_for_layer(step.to)
     allocations[at].is_held = is_held
-    if has_room and not is_held { allocations[at].rate = step.to }
+    if step_fits and not is_held { allocations[at].rate = step.to }
 
     proof step_keeps_climb(before, allocations, step, latest, estimate)
     proof step_is_settled(before, allocations, step, latest, estimate)
@@ -162,7 +162,7 @@ pub fn allocate(take entrants: List<Entrant>, estimate: Rate) -> List<Allocation
       step_keeps_settled(before, allocations, step, steps[earlier], estimate)
     }
 
-    spec latest = if has_room and not is_held { step.turn } else { latest }
+    spec latest = if step_fits and not is_held { step.turn } else { latest }
   }
 
   spec climbed = allocations

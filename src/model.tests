@@ -21,7 +21,7 @@ data Stream {
   name: Name,
   priority: Priority,
   minimum: Small,
-  room: Small,
+  span: Small,
   weight: Weight,
   offsets: [Small; 6]?,
   hold: Hold?,
@@ -30,19 +30,19 @@ data Stream {
 fn Stream.layers(self) -> List<Int> {
   offsets = @offsets else return []
   List
-    .filled_by(@room + 1, offset => offset)
-    .filter(offset => offset == 0 or offset == @room or offsets.any(other => other == offset))
+    .filled_by(@span + 1, offset => offset)
+    .filter(offset => offset == 0 or offset == @span or offsets.any(other => other == offset))
     .map(offset => @minimum + offset)
 }
 
 // The rate that its next step leads to.
 fn Stream.rate_after(self, rate: Int) -> Int? {
   if @offsets is not none { return try @layers().first_where(layer => layer > rate) }
-  if rate < @minimum + @room { rate + 1 } else { none }
+  if rate < @minimum + @span { rate + 1 } else { none }
 }
 
 fn Stream.words(self) -> Text {
-  var words = "{@name.name} {@priority} {@minimum} {@minimum + @room} {@weight}"
+  var words = "{@name.name} {@priority} {@minimum} {@minimum + @span} {@weight}"
   if @offsets is not none {
     words.add(" layers={@layers().map(rate => "{rate}").join(",")}")
   }
@@ -270,9 +270,9 @@ test "streams whose caps keep changing are divided as the model divides them" (
 ) {
   if streams.is_empty() { return }
   var asks = streams.map(stream => Ask.register(stream))
-  for (pick, room, estimate) in path {
+  for (pick, above_minimum, estimate) in path {
     stream = streams[pick % streams.size]
-    asks.push(:cap(stream.name, room.map(offset => Cap(stream.minimum + offset))))
+    asks.push(:cap(stream.name, above_minimum.map(offset => Cap(stream.minimum + offset))))
     asks.append([:estimate(estimate), :estimate(60)])
   }
 

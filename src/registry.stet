@@ -57,11 +57,11 @@ pub fn Registry.memory_usage(self) -> Usage {
   Usage.of(@blocks, sender_count: @senders.size, address_count: @counts.size)
 }
 
-// Returns false if there's no room for another sender, or if the key is in use.
+// Returns false if either limit on senders has been reached, or if the key is in use.
 pub fn Registry.open(edit self, key: SenderKey, now: MonotonicTime) -> Bool {
-  spec has_room = old @senders.size < max_senders
+  spec is_within_limits = old @senders.size < max_senders
     and count_at(old @senders, key.address) < max_senders_per_address
-  claim result == (has_room and not (old @senders).has(key))
+  claim result == (is_within_limits and not (old @senders).has(key))
   claim result or identical(self, old self)
   claim if result { @at(key) == (Sender.new(), now) }
   claim @differs_only_at(key, old self)
@@ -145,9 +145,9 @@ pub fn Registry.close_silent(edit self, now: MonotonicTime) {
   }
 }
 
-// Gives each map a little more room than it needs. Left alone, a map keeps the room of the entries
-// that it has lost, and doubles when it's full. This takes time for each open sender, so it isn't
-// done at every close.
+// Leaves each map with just a few free slots. Left alone, a map keeps the slots of the entries that
+// it has lost, and doubles when it's full. This takes time for each open sender, so it isn't done
+// at every close.
 pub fn Registry.refit(edit self) {
   claim @senders == old @senders and @counts == old @counts and @free_slots > 0
 

@@ -28,7 +28,7 @@ test "one address can't take every place, and closing a sender frees one" {
   expect not registry.open(key(1, 9001), now)
 }
 
-test "a full registry has room again once its senders have been silent" {
+test "a full registry opens senders again once its own have been silent" {
   var registry = Registry.new()
   start = Clock.monotonic()
   for host in 0..4 { registry.fill_address(u32(host), start) }

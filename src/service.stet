@@ -9,7 +9,7 @@ import ./sender { Refusal, Sender }
 
 const sweep_interval = 10s
 
-// Closes silent senders, and gives back the room of all closed ones, until it's canceled.
+// Closes silent senders, and frees the slots of all closed ones, until it's canceled.
 pub fn keep_sweeping() {
   claim before Senders.close_silent(now) { last Clock.monotonic returned now }
 

@@ -25,9 +25,9 @@ pub spec fn leaves_nothing_usable(grants: [Grant], estimate: Int) -> Bool {
     or every grant in grants { grant.rate == grant.stream.maximum }
 }
 
-// No stream is above its minimum at the cost of one that has a better right to it. That's one with
-// room to grow and a higher priority, or the same priority and less for its weight. A rate may have
-// been rounded by 1.
+// No stream is above its minimum at the cost of one that has a better right to it. That's one below
+// its maximum with a higher priority, or with the same priority and less for its weight. A rate may
+// have been rounded by 1.
 pub spec fn is_fair(grants: [Grant]) -> Bool {
   every a in grants {
     every b in grants { is_fair_to(a, b) }

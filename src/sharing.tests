@@ -61,10 +61,10 @@ test "the extremes" {
 }
 
 type Small = Int where 0 <= it <= 40
-data Shape { is_urgent: Bool, minimum: Small, room: Small, weight: Small }
+data Shape { is_urgent: Bool, minimum: Small, span: Small, weight: Small }
 
 // Starts from the minimums, and hands out one bit at a time. Each goes to the highest priority that
-// has room, and there to the stream that would then have the least for its weight.
+// can use it, and there to the stream that would then have the least for its weight.
 fn bit_by_bit(streams: [PlainStream], estimate: Int) -> List<Int> {
   var given = streams.map(stream => Int(stream.minimum))
   while given.sum() < estimate {
@@ -84,7 +84,7 @@ test "sharing agrees with handing out one bit at a time" (shapes: List<Shape>, s
     stream(
       if shape.is_urgent { 9 } else { 8 },
       shape.minimum,
-      shape.minimum + shape.room,
+      shape.minimum + shape.span,
       shape.weight + 1,
     )
   })

@@ -1,7 +1,4 @@
 // A sender's streams as they are now, and what its last answer gave them.
-//
-// A stream's row has room for both, and for a cap, from the moment that it's registered. So only a
-// new name or more layers take more memory, and an estimate or a cap never does.
 import bytes { Bytes }
 import ./answer { Line, Outcome }
 import ./holding { Entrant }

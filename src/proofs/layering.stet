@@ -61,12 +61,12 @@ spec fn is_settled(allocations: [Allocation], step: Step, estimate: Rate) -> Boo
 spec fn is_tried(before: [Allocation], after: [Allocation], step: Step, estimate: Rate) -> Bool {
   Turn { level, at } = step.turn
   allocation = before.get(at) else return false
-  has_room = before[..at].sum(each => each.rate_at(level))
+  step_fits = before[..at].sum(each => each.rate_at(level))
       + step.to
       + before[at + 1..].sum(each => each.rate_at(level - 1))
     <= estimate
-  is_held = has_room and allocation.entrant.waits_for_layer(step.to)
-  rate = if has_room and not is_held { step.to } else { step.from }
+  is_held = step_fits and allocation.entrant.waits_for_layer(step.to)
+  rate = if step_fits and not is_held { step.to } else { step.from }
   is_step_of(step, allocation.entrant.stream)
     and allocation.rate == step.from
     and after == before.with_item_at(at, Allocation { entrant: allocation.entrant, rate, is_held })

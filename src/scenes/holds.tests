@@ -4,7 +4,7 @@ import ./helpers { App, audio, camera, layered_camera, plain_camera, screen, sen
 
 with scenarios
 
-test "a paused screen is held twice, and the camera has its room meanwhile" {
+test "a paused screen is held twice, and the camera has its bandwidth meanwhile" {
   with_server(() => {
     var app = App([audio, plain_camera, "{screen} hold=2"])
     all_running = "audio 50000 running, camera 150000 running, screen 300000 running"
