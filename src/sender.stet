@@ -53,7 +53,8 @@ spec fn has_distinct_names(streams: [Registered]) -> Bool {
 // `after` has the stream that was registered and not the one that was removed, and all the others
 // are as they were. A name that's registered again keeps its place, its cap and what its last
 // answer gave it. A new one goes last, with no cap, and has had no answer. A cap changes
-// nothing but its stream's cap.
+// nothing but its stream's cap. Neither a cap nor a registration leaves a stream's cap below its
+// minimum.
 spec fn is_applied(change: Change, before: [Registered], after: [Registered]) -> Bool {
   match change {
     :register(stream) => {
@@ -95,13 +96,11 @@ spec fn keeps_caps(streams: [Registered], lines: [Line]) -> Bool {
   }
 }
 
-// The change registers a name that the sender doesn't have.
-spec fn Sender.is_added_to(self, change: Change) -> Bool {
+spec fn Sender.would_add_stream(self, change: Change) -> Bool {
   change is :register(stream) and @streams.current().all(other => other.stream.name != stream.name)
 }
 
-// The change would leave a stream with a cap below its minimum.
-spec fn Sender.is_crossed_by(self, change: Change) -> Bool {
+spec fn Sender.would_leave_cap_below_minimum(self, change: Change) -> Bool {
   match change {
     :register(stream) => @named(stream.name)?.cap is some(cap) and cap < stream.minimum
     :cap(name, some(cap)) => @named(name) is some(known) and cap < known.stream.minimum
@@ -109,8 +108,7 @@ spec fn Sender.is_crossed_by(self, change: Change) -> Bool {
   }
 }
 
-// The change caps a name that the sender doesn't have.
-spec fn Sender.is_missed_by(self, change: Change) -> Bool {
+spec fn Sender.would_cap_unknown_stream(self, change: Change) -> Bool {
   change is :cap(name, _) and @named(name) is none
 }
 
@@ -119,7 +117,7 @@ spec fn Sender.named(self, name: Str) -> Registered? {
 }
 
 // The change registers a new name, or gives a stream more layers than it has.
-pub spec fn Sender.is_grown_by(self, change: Change) -> Bool {
+pub spec fn Sender.would_grow(self, change: Change) -> Bool {
   change is :register(stream) and @streams.current().all(other => {
     other.stream.name != stream.name or other.stream.layers.size < stream.layers.size
   })
@@ -141,10 +139,13 @@ pub spec fn Sender.refusal_of_change(
 ) -> Refusal? {
   if @last_change == NumberedChange { number, change } { return none }
   if @last_change is some(last) and number <= last.number { return :stale }
-  if @is_missed_by(change) { return :unknown_stream }
-  if @is_crossed_by(change) { return :cap_below_min }
-  if @is_added_to(change) and @streams.current().size == max_streams { return :too_many_streams }
-  if @is_grown_by(change) and not may_grow { :out_of_memory } else { none }
+  if @would_cap_unknown_stream(change) { return :unknown_stream }
+  if @would_leave_cap_below_minimum(change) { return :cap_below_min }
+  if @would_add_stream(change) and @streams.current().size == max_streams {
+    return :too_many_streams
+  }
+
+  if @would_grow(change) and not may_grow { :out_of_memory } else { none }
 }
 
 pub spec fn Sender.refusal_of_estimate(self, number: Size, estimate: Rate) -> Refusal? {
@@ -201,23 +202,8 @@ pub fn Sender.new() -> Sender {
 
 // `may_grow` is false when memory is short.
 pub fn Sender.apply(edit self, number: Size, change: Change, may_grow: Bool) fails Refusal {
-  spec is_new = old @last_change is not some(last) or number > last.number
-  claim if is_new and succeeds {
-    is_applied(change, (old @streams).current(), @streams.current())
-      and @last_change == NumberedChange { number, change }
-  } else {
-    self == old self
-  }
-
-  spec has_room = may_grow and (old @streams).current().size < max_streams
-  spec is_valid = not (old self).is_missed_by(change) and not (old self).is_crossed_by(change)
-  claim if is_new and is_valid and (has_room or not (old self).is_grown_by(change)) { succeeds }
-  claim if succeeds { @last_change == NumberedChange { number, change } }
-  claim @last_estimate == old @last_estimate and @streams.answered() == (old @streams).answered()
-
-  // `service.handle` passes this one on to the reply.
   claim if (old self).refusal_of_change(number, change, may_grow) is some(refusal) {
-    fails reason and reason == refusal
+    fails reason and reason == refusal and self == old self
   } else {
     succeeds and @follows_change(old self, number, change)
   }
@@ -266,32 +252,20 @@ proof fn replacing_keeps_others(streams: [Registered], replacement: Registered) 
 
 pub fn Sender.divide(edit self, number: Size, estimate: Rate) -> Response fails Refusal {
   spec is_new = old @last_estimate is not some(last) or number > last.number
-  claim if is_new {
-    succeeds
-      and result.division is some(made)
-      and result.answer == made.answer()
-      and is_permutation(made.entrants(), (old @streams).entrants())
-      and division.pauses_only_when_short((old @streams).entrants(), made.paused, estimate)
-  } else {
-    self == old self
-  }
-
-  claim if succeeds {
-    result.answer.estimate == estimate
-      and @last_estimate is some(kept)
-      and kept.number == number
-      and result.answer.lines == @streams.answered()
-  }
-
-  claim @streams.streams() == (old @streams).streams() and @last_change == old @last_change
-
-  // `service.handle` passes this one on to the reply.
   claim if (old self).refusal_of_estimate(number, estimate) is some(refusal) {
-    fails reason and reason == refusal
+    fails reason and reason == refusal and self == old self
   } else {
     succeeds
       and @follows_estimate(old self, number, estimate, result.answer)
       and (result.division is not none) == is_new
+  }
+
+  // The division that's handed on is the one that was answered. It has each stream once, and pauses
+  // none without need.
+  claim if succeeds and result.division is some(made) {
+    result.answer == made.answer()
+      and is_permutation(made.entrants(), (old @streams).entrants())
+      and division.pauses_only_when_short((old @streams).entrants(), made.paused, estimate)
   }
 
   if @last_estimate is some(last) and number <= last.number {

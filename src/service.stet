@@ -46,7 +46,7 @@ spec fn is_outcome(request: Request, found: Sender, saved: Sender, reply: Reply)
 spec fn asks_for_more(request: Request) -> Bool {
   match request.command {
     some(:open) => true
-    some(:change(_, change)) => last Senders.find returned some(found) and found.is_grown_by(change)
+    some(:change(_, change)) => last Senders.find returned some(found) and found.would_grow(change)
     else => false
   }
 }
