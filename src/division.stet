@@ -13,25 +13,25 @@ pub type Division {
   pub readonly running: List<Allocation>,
   pub readonly paused: List<Pause>,
 }
-  claim @running.sum(grant => grant.rate) <= @estimate
-  claim every grant in @running {
-    grant.entrant.stream.minimum <= grant.rate <= grant.entrant.stream.maximum
+  claim @running.sum(allocation => allocation.rate) <= @estimate
+  claim every allocation in @running {
+    allocation.entrant.stream.minimum <= allocation.rate <= allocation.entrant.stream.maximum
   }
 
-  claim every grant in @running { layering.is_on_a_layer(grant) }
-  claim every grant in @running { layering.waits_as_it_should(grant) }
+  claim every allocation in @running { layering.is_on_a_layer(allocation) }
+  claim every allocation in @running { layering.waits_as_it_should(allocation) }
   claim layering.leaves_nothing_usable(@running, @estimate)
   claim layering.is_fair(@running, @estimate)
-  claim pauses_by_priority(@running.map(grant => grant.entrant), @paused, @estimate)
-  claim resumes_after_holds(@running.map(grant => grant.entrant), @paused)
+  claim pauses_by_priority(@running.map(allocation => allocation.entrant), @paused, @estimate)
+  claim resumes_after_holds(@running.map(allocation => allocation.entrant), @paused)
 
 pub fn Division.allocated(self) -> Rate {
-  prove @running.sum(grant => grant.rate) <= @estimate
-  @running.sum(grant => grant.rate)
+  prove @running.sum(allocation => allocation.rate) <= @estimate
+  @running.sum(allocation => allocation.rate)
 }
 
 pub spec fn Division.entrants(self) -> [Entrant] {
-  @running.map(grant => grant.entrant) + @paused.map(pause => pause.entrant)
+  @running.map(allocation => allocation.entrant) + @paused.map(pause => pause.entrant)
 }
 
 // The running streams come first.
@@ -43,11 +43,11 @@ pub fn Division.answer(self) -> Answer {
       and entrant.keeps_its_hold(result.lines[at].outcome)
   }
 
-  claim every at, grant in @running {
+  claim every at, allocation in @running {
     outcome = result.lines[at].outcome
-    outcome.rate == grant.rate
+    outcome.rate == allocation.rate
       and not outcome.is_paused
-      and (outcome.times_held > 0) == grant.is_held
+      and (outcome.times_held > 0) == allocation.is_held
   }
 
   claim every at, pause in @paused {
@@ -55,10 +55,11 @@ pub fn Division.answer(self) -> Answer {
     outcome.rate == 0 and outcome.is_paused and (outcome.times_held > 0) == pause.is_held
   }
 
-  running =
-    @running.map(grant => line_of(grant.entrant, grant.rate, is_paused: false, grant.is_held))
+  running = @running.map(
+    allocation => line_of(allocation.entrant, allocation.rate, is_paused: false, allocation.is_held)
+  )
   paused = @paused.map(pause => line_of(pause.entrant, 0, is_paused: true, pause.is_held))
-  prove answer.total_of(running) == @running.sum(grant => grant.rate)
+  prove answer.total_of(running) == @running.sum(allocation => allocation.rate)
   Answer.new(@estimate, running + paused)
 }
 

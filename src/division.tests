@@ -89,7 +89,7 @@ test "a running stream doesn't wait for a minimum that has been raised" {
 
 test "any division keeps the spec's limits" (entrants: List<Entrant>, estimate: Rate) {
   division = divide(entrants, estimate)
-  expect division.running.sum(grant => grant.rate) <= estimate
+  expect division.running.sum(allocation => allocation.rate) <= estimate
   for Allocation { entrant, rate, .. } in division.running {
     expect entrant.stream.minimum <= rate <= entrant.stream.maximum
   }

@@ -11,7 +11,9 @@ const max_field_size = 32_000
 pub fn record(key: SenderKey, number: Size, division: Division) {
   // The start of a token is enough to find a sender in the log, and too little to act for it.
   sender = "{key.address}/{key.token.first_bytes(8)}"
-  rates = division.running.map(grant => "{grant.entrant.stream.name}:{grant.rate}").join(" ")
+  rates = division.running
+    .map(allocation => "{allocation.entrant.stream.name}:{allocation.rate}")
+    .join(" ")
   fields = [
     LogField.text("sender", sender),
     LogField.number("number", number),

@@ -58,9 +58,9 @@ test "an app reads each stream's rate in an answer" (streams: List<Stream>, esti
 
   for at, line in lines[1..] {
     [name, rate, state] = line.words().list() else panic("not a stream's line: {line}")
-    if divided.running.get(at) is some(grant) {
-      expect name == grant.entrant.stream.name
-        and rate.to_int() == grant.rate
+    if divided.running.get(at) is some(allocation) {
+      expect name == allocation.entrant.stream.name
+        and rate.to_int() == allocation.rate
         and state == "running"
     } else {
       expect name == divided.paused[at - divided.running.size].entrant.stream.name

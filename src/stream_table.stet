@@ -77,8 +77,7 @@ pub fn StreamTable.new() -> StreamTable { StreamTable { rows: [] } }
 
 pub fn StreamTable.current(self) -> List<Registered> { @rows.filter_map(row => row.registered()) }
 
-// Each stream, with its cap.
-pub spec fn StreamTable.streams(self) -> [(Stream, Rate?)] {
+pub spec fn StreamTable.streams_with_caps(self) -> [(Stream, Rate?)] {
   @current().map(each => (each.stream, each.cap))
 }
 
@@ -183,7 +182,7 @@ pub fn StreamTable.record(edit self, lines: [Line]) {
   )
   proved require @current().all_distinct(each => each.stream.name)
   claim @answered() == lines
-  claim @streams() == (old self).streams()
+  claim @streams_with_caps() == (old self).streams_with_caps()
   claim every each in @current() {
     each.last is some(outcome) and lines.has(Line { name: each.stream.name, outcome })
   }
