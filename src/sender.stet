@@ -11,9 +11,8 @@ import ./blocks { Blocks }
 import ./division { Division }
 import ./holding { Entrant }
 import ./memory
-import ./registered { Registered }
 import ./stream { Name, Rate, Stream, allows_minimum }
-import ./stream_table { StreamTable }
+import ./stream_table { Registered, StreamTable }
 
 pub const max_streams = 256
 

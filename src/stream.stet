@@ -1,4 +1,15 @@
 // A media stream, as its sender registered it.
+//
+// A stream has five shapes, so that each stage of the work sees only what it needs:
+// - `Stream` is just what a registration says.
+// - `Registered`, in stream_table.stet, adds what outlasts a registration: the stream's cap, and
+//   what its last answer gave it. A sender's rules and claims are about these.
+// - `Terms` is private to that table. It's the part of a row that a removal takes away, while the
+//   name and the last answer stay for a repeated estimate.
+// - `Entrant`, in holding.stet, is what a division sees. The cap has been applied to its maximum
+//   and layers, so the division and its proofs needn't know about caps.
+// - `PlainStream`, in sharing.stet, is just the four numbers that sharing by weight needs. Layers
+//   and holds have been settled by then.
 
 pub const max_rate = 1_000_000_000_000
 pub const max_priority = 255

@@ -1,24 +1,45 @@
 // A sender's streams as they are now, and what its last answer gave them.
+//
+// Both are in one row for each stream, so an estimate or a cap never adds a row. memory.stet says
+// what a row is charged for.
 import bytes { Bytes }
 import ./answer { Line, Outcome }
 import ./holding { Entrant }
 import ./memory { RowShape }
-import ./registered { Registered }
-import ./stream { Hold, Layers, Name, Rate, Stream, allows_minimum, max_weight }
+import ./stream { Hold, Layers, Name, Priority, Rate, Stream, allows_minimum, max_weight, spans }
 
-// A stream without its name. There can be millions, so the small numbers are narrow and come first.
+// All that a sender knows about one of its streams. `stream` is as it was last registered, whatever
+// its cap, and `last` is what its last answer gave it.
+pub data Registered { stream: Stream, cap: Rate?, last: Outcome? }
+  where allows_minimum(cap, stream.minimum)
+
+// A division only sees the rates that the cap leaves.
+pub fn Registered.entrant(take self) -> Entrant {
+  claim result.last == old @last
+  claim if old @cap is some(limit) {
+    result.stream.is_capped_form_of(old @stream, limit)
+  } else {
+    result.stream == old @stream
+  }
+
+  cap = @cap else return Entrant { stream: @stream, last: @last }
+  Entrant { stream: @stream.capped_at(cap), last: @last }
+}
+
+// A stream and its cap, as a row holds them. The name is the row's, since a removed stream still
+// needs it for its line in the last answer.
 data Terms {
-  priority: u8,
-  weight: u16,
-  hold: Hold,
+  priority: Priority,
   minimum: Rate,
   maximum: Rate,
-  cap: Rate?,
+  weight: Int,  // Its range is below, where the layout in saved/ has it.
   layers: Layers,
+  hold: Hold,
+  cap: Rate?,
 }
   where 1 <= weight <= max_weight
     and minimum <= maximum
-    and stream.spans(layers, minimum, maximum)
+    and spans(layers, minimum, maximum)
     and allows_minimum(cap, minimum)
 
 // `place` is the position of the stream's line in the answer.
@@ -41,11 +62,11 @@ fn Terms.of(stream: Stream, cap: Rate?) -> Terms {
   proved require allows_minimum(cap, stream.minimum)
 
   Stream { name: _, priority, minimum, maximum, weight, layers, hold } = stream
-  Terms { priority: u8(priority), weight: u16(weight), hold, minimum, maximum, cap, layers }
+  Terms { priority, minimum, maximum, weight, layers, hold, cap }
 }
 
 fn Row.registered(self) -> Registered? {
-  Terms { priority, weight, hold, minimum, maximum, cap, layers } = try @current
+  Terms { priority, minimum, maximum, weight, layers, hold, cap } = try @current
   stream = Stream { name: @name, priority, minimum, maximum, weight, layers, hold }
   Registered { stream, cap, last: @answered?.outcome }
 }
