@@ -12,6 +12,7 @@ import ./memory
 import ./privacy
 import ./protocol
 import ./registry { Registry, Senders }
+import ./requests
 import ./service
 
 // Requests only come in through `answer`, and nothing else is sent.
@@ -51,7 +52,7 @@ fn next_datagram(socket: net.Socket) -> tasks.Next<Datagram> {
 fn answer(socket: net.Socket, datagram: Datagram) {
   // The request that's carried out is the datagram's, for the address that it came from.
   claim before service.handle(address, request) {
-    datagram.peer.endpoint()?.address == address and protocol.parse(datagram.bytes) == request
+    datagram.peer.endpoint()?.address == address and requests.parse(datagram.bytes) == request
   }
 
   // Its reply goes back there, and nowhere else.
@@ -63,7 +64,7 @@ fn answer(socket: net.Socket, datagram: Datagram) {
   // Nothing else is sent, and a request is carried out once and gets one reply.
   claim never uses Udp except [Udp.reply]
   claim service.handle.calls.size <= 1
-  claim if datagram.peer.endpoint() is not none and protocol.parse(datagram.bytes) is not none {
+  claim if datagram.peer.endpoint() is not none and requests.parse(datagram.bytes) is not none {
     service.handle called
   }
 
@@ -71,7 +72,7 @@ fn answer(socket: net.Socket, datagram: Datagram) {
 
   // Only a Unix socket's peers have no endpoint, and they can't be replied to.
   source = datagram.peer.endpoint() else return
-  request = protocol.parse(datagram.bytes) else return
+  request = requests.parse(datagram.bytes) else return
   reply = service.handle(source.address, request, memory.may_grow(Senders.memory_usage()))
 
   // A reply that can't be sent is like one that's lost on the way: the sender asks again.

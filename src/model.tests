@@ -4,6 +4,7 @@ import addr { Addr }
 import tasks
 import ./protocol
 import ./registry { Registry, Senders }
+import ./requests
 import ./service
 
 with Senders = Registry.new()
@@ -223,7 +224,7 @@ const home: Addr = :v4(1)
 const elsewhere: Addr = :v6(0, 1)
 
 fn send(address: Addr, datagram: Str, may_grow: Bool = true) -> Text {
-  request = protocol.parse(datagram) else panic("the tests send only requests")
+  request = requests.parse(datagram) else panic("the tests send only requests")
   protocol.format(request, service.handle(address, request, may_grow))
 }
 

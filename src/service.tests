@@ -1,13 +1,14 @@
 import bytes
 import sim { Sim }
 import ./registry { Registry, Token }
+import ./requests
 
 with Senders = Registry.new()
 
 const home: Addr = :v4(1)
 
 fn send(text: Str, may_grow: Bool = true) -> Reply {
-  handle(home, protocol.parse(text) else panic("the tests send only requests"), may_grow)
+  handle(home, requests.parse(text) else panic("the tests send only requests"), may_grow)
 }
 
 fn open() -> Token {
