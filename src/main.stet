@@ -10,8 +10,8 @@ import serving
 import tasks
 import ./memory
 import ./privacy
-import ./protocol
 import ./registry { Registry, Senders }
+import ./replies
 import ./requests
 import ./service
 
@@ -58,7 +58,7 @@ fn answer(socket: net.Socket, datagram: Datagram) {
   // Its reply goes back there, and nowhere else.
   claim before Udp.reply(_, peer, bytes) {
     peer == datagram.peer
-      and any service.handle(_, request) returned reply { bytes == protocol.format(request, reply) }
+      and any service.handle(_, request) returned reply { bytes == replies.format(request, reply) }
   }
 
   // Nothing else is sent, and a request is carried out once and gets one reply.
@@ -76,7 +76,7 @@ fn answer(socket: net.Socket, datagram: Datagram) {
   reply = service.handle(source.address, request, memory.may_grow(Senders.memory_usage()))
 
   // A reply that can't be sent is like one that's lost on the way: the sender asks again.
-  _ = Udp.reply(socket, datagram.peer, protocol.format(request, reply))
+  _ = Udp.reply(socket, datagram.peer, replies.format(request, reply))
 }
 
 fn answer_all(socket: net.Socket) {

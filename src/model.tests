@@ -2,8 +2,8 @@
 // and shares no code with the service.
 import addr { Addr }
 import tasks
-import ./protocol
 import ./registry { Registry, Senders }
+import ./replies
 import ./requests
 import ./service
 
@@ -225,7 +225,7 @@ const elsewhere: Addr = :v6(0, 1)
 
 fn send(address: Addr, datagram: Str, may_grow: Bool = true) -> Text {
   request = requests.parse(datagram) else panic("the tests send only requests")
-  protocol.format(request, service.handle(address, request, may_grow))
+  replies.format(request, service.handle(address, request, may_grow))
 }
 
 fn open() -> ModelSender {

@@ -1,6 +1,7 @@
 import ./division
 import ./holding { Entrant }
-import ./stream { Stream }
+import ./registry { Token }
+import ./stream { Rate, Stream }
 
 const any_token: Token = "0123456789abcdef0123456789abcdef"
 
