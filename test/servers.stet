@@ -10,7 +10,8 @@ pub const max_streams = 256
 pub const loopback = "127.0.0.1"
 
 // The host for a case that's about listening on every address. That opens a port to the whole
-// network, so it's loopback too, unless whoever runs the script sets WILDCARD_HOST.
+// network, so it's loopback too, unless whoever runs the script sets WILDCARD_HOST. README.md says
+// how to do that.
 pub fn wildcard_host() -> Text {
   named = Text(Str(Env.get("WILDCARD_HOST") else return loopback))
 
